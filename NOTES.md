@@ -1,0 +1,24 @@
+# Notes
+
+## Open questions about the spec
+- **What are "the best separate stretches"?** Here the cheapest window is taken first, then the
+  cheapest that doesn't overlap it, and so on. The other reading, the set with the lowest total
+  cost, could give up a perfect match for two fair ones, and would change its first answer when
+  asked for a second.
+- **Can a symbol stand in for two ingredients?** Not here: such a mix is refused. An item could
+  then be counted in either, so no direct count would say what a stretch lacks.
+- **Does "required" mean one item, or the whole wanted count?** The caller says how many, from none
+  up to the wanted count.
+
+## Rules that must always hold
+1. Shuffling the items inside a window never changes its cost.
+2. Every result includes all the items that I required.
+3. Results never overlap.
+4. Each listed shortage and surplus agrees exactly with a direct count of that stretch, and none is
+   left out.
+5. A result costs what a direct count says, and keeps to the lengths and the cost that I asked for.
+6. A window that qualifies is never passed over for a worse one.
+
+## Other rules
+- A symbol that's repeated within one ingredient counts as if it were listed once.
+- A mix may have no ingredients. Every item is then one of the others.
