@@ -1,0 +1,82 @@
+fn incident() -> Mix<Text> {
+  Mix<Text>.new(
+    [
+      Ingredient { symbols: ["retry"], wanted: 3, tolerated: 1, surplus_cost: 2 },
+      Ingredient { symbols: ["timeout", "reset"], shortage_cost: 5 },
+      Ingredient { symbols: ["restart"], required: 1 },
+    ],
+    Others { tolerated: 1, surplus_cost: 3 },
+  )
+}
+
+fn events(line: Str) -> List<Text> { line.words().map(word => "{word}") }
+
+test "the wanted items cost nothing, in any order and by any of their symbols" {
+  line = each("retry retry retry timeout restart", "restart retry reset retry retry")
+  expect incident().compare(events(line)) == Comparison {
+    cost: 0,
+    has_required: true,
+    shortages: [],
+    surpluses: [],
+    others: Map(),
+    others_cost: 0,
+  }
+}
+
+test "each shortage is charged at its own ingredient's cost" {
+  comparison = incident().compare(events("retry restart"))
+  expect comparison.cost == 7 and comparison.has_required
+  expect comparison.shortages == [
+    Difference { ingredient: 0, symbols: ["retry"], count: 2, cost: 2 },
+    Difference { ingredient: 1, symbols: ["timeout", "reset"], count: 1, cost: 5 },
+  ]
+}
+
+test "a tolerated surplus is listed, and only the rest is charged" {
+  (retries, count, cost) = each((4, 1, 0), (5, 2, 2), (6, 3, 4))
+  comparison = incident().compare(events("timeout restart" + " retry".repeat(retries)))
+  expect comparison.surpluses == [Difference { ingredient: 0, symbols: ["retry"], count, cost }]
+  expect comparison.cost == cost
+}
+
+test "other items are listed by symbol, and share one tolerance" {
+  comparison = incident().compare(events("retry ping retry login retry ping reset restart"))
+  expect comparison.others == Map<Text, Int>.of_pairs([("ping", 2), ("login", 1)])
+  expect comparison.others_cost == 6 and comparison.cost == 6
+}
+
+test "an empty window lacks everything" {
+  comparison = incident().compare([])
+  expect comparison.cost == 9 and not comparison.has_required
+}
+
+test "a mix that makes no sense is refused" {
+  a = Ingredient<u8> { symbols: ['a'] }
+  expect Mix<u8>.new([a, Ingredient { symbols: [] }]) fails :no_symbols(1)
+  expect Mix<u8>.new([Ingredient { ..a, required: 2 }]) fails :requires_more_than_wanted(0)
+  expect Mix<u8>.new([a, Ingredient { symbols: ['b', 'a'] }]) fails :shared_symbol(0, 1)
+  expect "{MixError.shared_symbol(0, 1)}" == "ingredients 0 and 1 share a symbol"
+}
+
+test "a symbol that's repeated within an ingredient is counted once" {
+  expect Mix<u8>.new([Ingredient { symbols: ['a', 'a'] }]).compare("a").cost == 0
+}
+
+test "with no ingredients, every item is one of the others" {
+  expect Mix<u8>.new([]).compare("aab").others_cost == 3
+}
+
+test "symbols can be borrowed" {
+  mix = Mix<Str>.new([Ingredient { symbols: ["retry"], wanted: 2 }])
+  expect mix.compare("retry ping".words().list()).cost == 2
+}
+
+test "a cost can reach the largest Int, and is refused beyond it" {
+  most = Int.max_value()
+  fussy = Mix<u8>.new([], Others { surplus_cost: most })
+  expect fussy.compare("x").cost == most
+  expect fussy.compare("xx") fails CostOverflow { length: 2 }
+
+  greedy = Mix<u8>.new([Ingredient { symbols: ['a'], wanted: most, shortage_cost: most }])
+  expect greedy.compare("a") fails CostOverflow { length: 1 }
+}

@@ -1,0 +1,36 @@
+// What one kind of item costs a window, given how many of them the window holds.
+
+pub type Count = Int where it >= 0
+pub type Cost = Int where it >= 0
+
+// An ingredient's numbers, without its symbols.
+pub data Target {
+  wanted: Count,
+  required: Count,
+  tolerated: Count,
+  shortage_cost: Cost,
+  surplus_cost: Cost,
+}
+
+pub fn Target.cost_of_shortage(self, count: Count) -> Int {
+  if count < @wanted { (@wanted - count) * @shortage_cost } else { 0 }
+}
+
+pub fn Target.cost_of_surplus(self, count: Count) -> Int {
+  surplus = count - @wanted
+  if surplus > @tolerated { (surplus - @tolerated) * @surplus_cost } else { 0 }
+}
+
+// Whether an Int can hold every target's worst shortage and worst surplus together, in a window of
+// up to this length.
+pub fn costs_fit(targets: [Target], length: Size) -> Bool {
+  var room = i128(Int.max_value())
+  for target in targets {
+    room -= i128(target.wanted) * target.shortage_cost
+    charged = i128(length) - target.wanted - target.tolerated
+    if charged > 0 { room -= charged * target.surplus_cost }
+    if room < 0 { return false }
+  }
+
+  true
+}
