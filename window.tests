@@ -1,0 +1,37 @@
+type Kind = Int where 0 <= it < 3
+
+const three_targets: List<Target> = [
+  Target { wanted: 3, required: 2, tolerated: 1, shortage_cost: 2, surplus_cost: 7 },
+  Target { wanted: 1, required: 1, tolerated: 0, shortage_cost: 5, surplus_cost: 1 },
+  Target { wanted: 0, required: 0, tolerated: 2, shortage_cost: 0, surplus_cost: 3 },
+]
+
+test "wherever a window has been, it agrees with a direct count" (
+  items: List<Kind>,
+  moves: List<(u8, u8)>,
+) {
+  kinds: List<Int> = items.map(kind => Int(kind))
+  var window = Window.new(three_targets, kinds)
+  for (from, length) in moves {
+    start = Int(from) % (kinds.size + 1)
+    end = start + Int(length) % (kinds.size - start + 1)
+    window.move_to(start, end)
+
+    counts = List.filled_by(3, kind => kinds[start..end].count(each => each == kind))
+    shortages = 2 * max(3 - counts[0], 0) + 5 * max(1 - counts[1], 0)
+    surpluses = 7 * max(counts[0] - 4, 0) + max(counts[1] - 1, 0) + 3 * max(counts[2] - 2, 0)
+    expect window.cost() == shortages + surpluses
+    expect window.has_required() == (counts[0] >= 2 and counts[1] >= 1)
+  }
+}
+
+test "a window doesn't grow on its way, where that would overflow its cost" {
+  most = Int.max_value()
+  targets = [Target { wanted: 0, required: 0, tolerated: 1, shortage_cost: 0, surplus_cost: most }]
+  kinds = List.filled(9, 0)
+  var window = Window.new(targets, kinds)
+  for start in [0, 1, 7, 6, 0] {
+    window.move_to(start, start + 2)
+    expect window.cost() == most
+  }
+}
