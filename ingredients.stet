@@ -2,6 +2,7 @@
 
 pub module
 
+import ./search
 import ./target { Target }
 
 // Both are whole numbers from 0 up. `Count.of(n)` and `Cost.of(n)` check a number from outside.
@@ -97,10 +98,68 @@ CostOverflow is Shown {
 
 // Counts all of the items as one window. This can show why a search didn't return that window.
 pub fn Mix.compare(self, items: [T]) -> Comparison<T> fails CostOverflow {
-  targets = @targets()
-  if not target.costs_fit(targets, items.size) { fail CostOverflow { length: items.size } }
+  if not target.costs_fit(@targets(), items.size) { fail CostOverflow { length: items.size } }
+  @comparison(items)
+}
 
-  var counts = List.filled(targets.size, 0), others = Map<T, Int>()
+// A window that a search found, which is sequence[start..end]. The rest is as in a Comparison.
+pub data Stretch<T: Key + Copy> {
+  start: Int,
+  end: Int,
+  cost: Int,
+  shortages: List<Difference<T>>,
+  surpluses: List<Difference<T>>,
+  others: Map<T, Int>,
+  others_cost: Int,
+}
+
+pub data InvalidLengths { shortest: Int, longest: Int }
+
+InvalidLengths is Shown {
+  fn text(self) -> Text {
+    "lengths need 1 <= shortest <= longest, but those are {@shortest} and {@longest}"
+  }
+}
+
+// Returns the best stretches that don't overlap, cheapest first. Each has from shortest to longest
+// items, including all the required ones. Of two windows that cost the same, the one that ends
+// first is better, and then the shorter one.
+pub fn Mix.find(
+  self,
+  sequence: [T],
+  shortest: Int,
+  longest: Int,
+  max_cost: Cost = Int.max_value(),
+  max_results: Count = Int.max_value(),
+) -> List<Stretch<T>> fails InvalidLengths | CostOverflow {
+  // Returning nothing would hide that the caller had swapped the lengths.
+  if not 1 <= shortest <= longest { fail InvalidLengths { shortest, longest } }
+
+  targets = @targets()
+  length = min(longest, sequence.size)
+  if not target.costs_fit(targets, length) { fail CostOverflow { length } }
+
+  kinds = sequence.map(item => @kind_of(item))
+  limits = search.Limits { shortest, longest, max_cost, max_results }
+  search.best_spans(targets, kinds, limits).map(span => @stretch(sequence, span))
+}
+
+fn Mix.stretch(self, sequence: [T], span: search.Span) -> Stretch<T> {
+  Comparison { shortages, surpluses, others, others_cost, .. } =
+    @comparison(sequence[span.start..span.end])
+  Stretch {
+    start: span.start,
+    end: span.end,
+    cost: span.cost,
+    shortages,
+    surpluses,
+    others,
+    others_cost,
+  }
+}
+
+fn Mix.comparison(self, items: [T]) -> Comparison<T> {
+  var counts = List.filled(@ingredients.size + 1, 0), others = Map<T, Int>()
   for item in items {
     kind = @kind_of(item)
     counts[kind] += 1

@@ -80,3 +80,66 @@ test "a cost can reach the largest Int, and is refused beyond it" {
   greedy = Mix<u8>.new([Ingredient { symbols: ['a'], wanted: most, shortage_cost: most }])
   expect greedy.compare("a") fails CostOverflow { length: 1 }
 }
+
+fn places<T: Key + Copy>(found: [Stretch<T>]) -> List<(Int, Int, Int)> {
+  found.map(stretch => (stretch.start, stretch.end, stretch.cost))
+}
+
+fn one_of_each(letters: Str, others: Others = Others {}) -> Mix<u8> {
+  Mix<u8>.new(
+    letters.bytes.map(letter => Ingredient<u8> { symbols: [letter], shortage_cost: 2 }),
+    others,
+  )
+}
+
+test "a search returns the cheapest stretch first, and says what each lacks or adds" {
+  log = events("retry ping reset retry restart ping ping retry timeout retry restart retry retry")
+  found = incident().find(log, shortest: 3, longest: 7)
+  expect places(found) == [(7, 12, 0), (0, 5, 1)]
+  expect found[1].shortages == [Difference { ingredient: 0, symbols: ["retry"], count: 1, cost: 1 }]
+  expect found[1].others == Map<Text, Int>.of_pairs([("ping", 1)])
+}
+
+test "a cheap window that lacks a required item loses to a costly one that has it" {
+  log = events("retry retry retry timeout ping ping ping restart")
+  expect places(incident().find(log, 4, 4)) == [(4, 8, 14)]
+  expect incident().find(log[..7], 1, 7).is_empty()
+}
+
+test "a window that a better one cuts into is tried again at a shorter length" {
+  expect places(one_of_each("abc").find("abxcab", 2, 4)) == [(3, 6, 0), (0, 2, 2)]
+}
+
+test "ties go to the window that ends first, and then to the shorter one" {
+  mix = one_of_each("ab", Others { surplus_cost: 0 })
+  expect places(mix.find("xaxbaxbx", 1, 8, max_cost: 0)) == [(1, 4, 0), (4, 7, 0)]
+}
+
+test "max_cost and max_results cut off the worst results" {
+  mix = one_of_each("ab")
+  expect places(mix.find("xxaxab", 2, 2)) == [(4, 6, 0), (1, 3, 3)]
+  expect places(mix.find("xxaxab", 2, 2, max_cost: 3)) == [(4, 6, 0), (1, 3, 3)]
+  expect places(mix.find("xxaxab", 2, 2, max_cost: 2)) == [(4, 6, 0)]
+  expect places(mix.find("xxaxab", 2, 2, max_results: 1)) == [(4, 6, 0)]
+  expect mix.find("xxaxab", 2, 2, max_results: 0).is_empty()
+}
+
+test "the lengths may be more than the sequence has" {
+  mix = one_of_each("ab")
+  most = Int.max_value()
+  expect places(mix.find("ba", 1, most)) == [(0, 2, 0)]
+  expect mix.find("ba", each(3, most), most).is_empty()
+  expect mix.find("", 1, 5).is_empty()
+}
+
+test "lengths that are swapped or less than 1 are refused" {
+  (shortest, longest) = each((3, 2), (0, 2), (Int.min_value(), -1))
+  expect one_of_each("ab").find("ab", shortest, longest) fails InvalidLengths { .. }
+}
+
+test "a search is refused if its longest window's cost might overflow" {
+  most = Int.max_value()
+  fussy = Mix<u8>.new([], Others { surplus_cost: most })
+  expect places(fussy.find("xx", 1, 1)) == [(0, 1, most), (1, 2, most)]
+  expect fussy.find("xx", 1, 9) fails CostOverflow { length: 2 }
+}
