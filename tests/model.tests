@@ -1,0 +1,132 @@
+// Checks the package from outside, against a slow model that shares none of its code.
+
+import ingredients { Comparison, Difference, Ingredient, Mix, Others, Stretch }
+import random
+
+data Search {
+  ingredients: List<Ingredient<Int>>,
+  others: Others,
+  sequence: List<Int>,
+  shortest: Int,
+  longest: Int,
+  max_cost: Int,
+  max_results: Int,
+}
+
+// Few symbols and small costs make ties and overlaps common.
+fn random_search(edit rng: random.Rng) -> Search {
+  var wanted_list = List<Ingredient<Int>>(), symbol_count = 0
+  for _ in 0..rng.below(4) {
+    symbols = List.filled_by(1 + rng.below(2), at => symbol_count + at)
+    symbol_count += symbols.size
+    wanted = rng.below(4)
+    wanted_list.push(Ingredient {
+      symbols,
+      wanted,
+      required: if rng.below(2) == 0 { 0 } else { rng.below(wanted + 1) },
+      tolerated: rng.below(3),
+      shortage_cost: rng.below(6),
+      surplus_cost: rng.below(4),
+    })
+  }
+
+  shortest = 1 + rng.below(5)
+  length = rng.below(30)
+  Search {
+    ingredients: wanted_list,
+    others: Others { tolerated: rng.below(3), surplus_cost: rng.below(3) },
+    sequence: List.filled_by(length, _ => rng.below(symbol_count + 2)),
+    shortest,
+    longest: shortest + rng.below(12),
+    max_cost: if rng.below(2) == 0 { rng.below(10) } else { Int.max_value() },
+    max_results: if rng.below(4) == 0 { rng.below(4) } else { Int.max_value() },
+  }
+}
+
+fn Search.mix(self) -> Mix<Int> { Mix<Int>.new(@ingredients, @others) }
+
+fn Search.run(self) -> List<Stretch<Int>> {
+  @mix().find(@sequence, @shortest, @longest, @max_cost, @max_results)
+}
+
+fn Search.count_directly(self, items: [Int]) -> Comparison<Int> {
+  var shortages = List<Difference<Int>>(), surpluses = List<Difference<Int>>(), has_required = true
+  for ingredient, rule in @ingredients {
+    symbols = rule.symbols
+    found = items.count(item => symbols.has(item))
+    count = (found - rule.wanted).abs()
+    if found < rule.required { has_required = false }
+    if found < rule.wanted {
+      shortages.push(Difference { ingredient, symbols, count, cost: count * rule.shortage_cost })
+    } else if found > rule.wanted {
+      cost = max(count - rule.tolerated, 0) * rule.surplus_cost
+      surpluses.push(Difference { ingredient, symbols, count, cost })
+    }
+  }
+
+  unlisted = items.filter(item => not @ingredients.any(rule => rule.symbols.has(item)))
+  others = Map<Int, Int>.of(unlisted, symbol => (symbol, items.count(item => item == symbol)))
+  others_cost = max(unlisted.size - @others.tolerated, 0) * @others.surplus_cost
+  total = (shortages + surpluses).sum(difference => difference.cost) + others_cost
+  Comparison { cost: total, has_required, shortages, surpluses, others, others_cost }
+}
+
+fn Search.qualifying_windows(self) -> List<Stretch<Int>> {
+  var windows = List<Stretch<Int>>()
+  for start in 0..@sequence.size {
+    for end in start..=@sequence.size {
+      if not @shortest <= end - start <= @longest { continue }
+      Comparison { cost, has_required, shortages, surpluses, others, others_cost } =
+        @count_directly(@sequence[start..end])
+      if has_required and cost <= @max_cost {
+        windows.push(Stretch { start, end, cost, shortages, surpluses, others, others_cost })
+      }
+    }
+  }
+
+  windows
+}
+
+fn overlap(a: Stretch<Int>, b: Stretch<Int>) -> Bool { a.start < b.end and b.start < a.end }
+
+test "a search agrees with sorting every window and taking those that still fit" (seed: u64) {
+  var rng = random.new(seed)
+  for _ in 0..10 {
+    search = random_search(edit rng)
+    var expected = List<Stretch<Int>>()
+    for window in search.qualifying_windows()
+        .sorted_by(each => (each.cost, each.end, -each.start)) {
+      if not expected.any(chosen => overlap(chosen, window)) { expected.push(window) }
+    }
+
+    expect search.run() == expected.first_items(search.max_results)
+  }
+}
+
+test "a comparison agrees with a direct count, however the items are shuffled" (seed: u64) {
+  var rng = random.new(seed)
+  search = random_search(edit rng)
+  var shuffled = copy search.sequence
+  rng.shuffle(edit shuffled)
+  expect search.mix().compare(shuffled) == search.count_directly(search.sequence)
+}
+
+test "no other choice would have had more stretches at the lowest cost" (seed: u64) {
+  var rng = random.new(seed)
+  search = Search { ..random_search(edit rng), max_results: Int.max_value() }
+  windows = search.qualifying_windows()
+  lowest = windows.map(window => window.cost).min() else return
+
+  // most[at] is how many separate windows of that cost fit in sequence[..at].
+  var most = List.filled(search.sequence.size + 1, 0)
+  for at in 1..most.size {
+    most[at] = most[at - 1]
+    for window in windows {
+      if window.end == at and window.cost == lowest {
+        most[at] = max(most[at], most[window.start] + 1)
+      }
+    }
+  }
+
+  expect search.run().count(stretch => stretch.cost == lowest) == most[search.sequence.size]
+}
