@@ -53,7 +53,7 @@ fn best_from(edit window: Window, start: Int, last_end: Int, limits: Limits) -> 
     window.move_to(start, end)
 
     // A surplus only grows with the window, so no longer one could be within the budget.
-    if window.totals.surplus_cost > budget { break }
+    if window.surplus_cost() > budget { break }
     if window.has_required() and window.cost() <= budget {
       best = Span { start, end, cost: window.cost() }
       budget = window.cost() - 1

@@ -13,10 +13,14 @@ pub data Target {
 }
 
 pub fn Target.cost_of_shortage(self, count: Count) -> Int {
+  claim result == @exact_shortage_cost(count)
+
   if count < @wanted { (@wanted - count) * @shortage_cost } else { 0 }
 }
 
 pub fn Target.cost_of_surplus(self, count: Count) -> Int {
+  claim result == @exact_surplus_cost(count)
+
   surplus = count - @wanted
   if surplus > @tolerated { (surplus - @tolerated) * @surplus_cost } else { 0 }
 }
@@ -33,4 +37,30 @@ pub fn costs_fit(targets: [Target], length: Size) -> Bool {
   }
 
   true
+}
+
+// The claims define costs by these direct counts. An item's kind is a position in targets.
+
+pub spec fn Target.exact_shortage_cost(self, count: Int) -> Int {
+  max(@wanted - count, 0) * @shortage_cost
+}
+
+pub spec fn Target.exact_surplus_cost(self, count: Int) -> Int {
+  max(count - @wanted - @tolerated, 0) * @surplus_cost
+}
+
+pub spec fn counted_shortage_cost(targets: [Target], kinds: [Int]) -> Int {
+  range_list(0, targets.size).sum(kind => targets[kind].exact_shortage_cost(kinds.count_of(kind)))
+}
+
+pub spec fn counted_surplus_cost(targets: [Target], kinds: [Int]) -> Int {
+  range_list(0, targets.size).sum(kind => targets[kind].exact_surplus_cost(kinds.count_of(kind)))
+}
+
+pub spec fn counted_cost(targets: [Target], kinds: [Int]) -> Int {
+  counted_shortage_cost(targets, kinds) + counted_surplus_cost(targets, kinds)
+}
+
+pub spec fn includes_required(targets: [Target], kinds: [Int]) -> Bool {
+  every kind, target in targets { kinds.count_of(kind) >= target.required }
 }
