@@ -3,10 +3,10 @@
 // Only the best window from each start is queued, so memory doesn't grow with the range of lengths.
 // If a chosen window has cut into one by its turn, that start is searched again in the room left.
 
-import ./target { Target }
+import ./target { Count, Target, counted_cost, includes_required }
 import ./window { Window }
 
-pub data Limits { shortest: Int, longest: Int, max_cost: Int, max_results: Int }
+pub data Limits { shortest: Int, longest: Int, max_cost: Int, max_results: Count }
   where 1 <= shortest <= longest
 
 pub data Span { start: Int, end: Int, cost: Int }
@@ -18,20 +18,96 @@ fn is_better(a: Span, b: Span) -> Bool {
   a.start > b.start
 }
 
+// Whether a span could be a result, and has the cost that a direct count gives.
+pub spec fn qualifies(span: Span, targets: [Target], kinds: [Int], limits: Limits) -> Bool {
+  0 <= span.start < span.end <= kinds.size
+    and limits.shortest <= span.end - span.start <= limits.longest
+    and includes_required(targets, kinds[span.start..span.end])
+    and span.cost == counted_cost(targets, kinds[span.start..span.end])
+    and span.cost <= limits.max_cost
+}
+
+pub spec fn overlap(a: Span, b: Span) -> Bool { a.start < b.end and b.start < a.end }
+
+// The spans are separate, and the cheapest come first.
+pub spec fn is_ranking(spans: [Span]) -> Bool {
+  every later in 0..spans.size {
+    every earlier in 0..later {
+      not overlap(spans[earlier], spans[later]) and spans[earlier].cost <= spans[later].cost
+    }
+  }
+}
+
+// A span that was chosen counts as displacing itself.
+pub spec fn is_displaced(other: Span, chosen: [Span]) -> Bool {
+  any span in chosen { overlap(span, other) and span.cost <= other.cost }
+}
+
+// The search will come back to this span's start before it chooses anything that costs more.
+spec fn is_pending(other: Span, queued: [Span]) -> Bool {
+  any span in queued { span.start == other.start and span.cost <= other.cost }
+}
+
 // Returns the best span, then the best that doesn't overlap it, and so on.
 pub fn best_spans(targets: [Target], kinds: [Int], limits: Limits) -> List<Span> {
+  claim result.size <= limits.max_results
+  claim every span in result { qualifies(span, targets, kinds, limits) }
+  claim is_ranking(result)
+  claim every other: Span {
+    if qualifies(other, targets, kinds, limits) {
+      is_displaced(other, result)
+        or (result.size == limits.max_results and every span in result { span.cost <= other.cost })
+    }
+  }
+
   var window = Window.new(targets, kinds), queue = Heap<Span>(), chosen = List<Span>()
 
   // For each start, the furthest that a span may end.
   var reach = List.filled_by(kinds.size, start => start + min(limits.longest, kinds.size - start))
 
   for start in 0..kinds.size {
+    invariant is_heap(queue.items(), is_better)
+    invariant window.targets == targets and window.kinds == kinds
+    invariant every queued in queue.items() { qualifies(queued, targets, kinds, limits) }
+    invariant every other: Span {
+      if qualifies(other, targets, kinds, limits) and other.start < start {
+        is_pending(other, queue.items())
+      }
+    }
+
     if best_from(edit window, start, reach[start], limits) is some(span) {
       queue.push(span, is_better)
     }
   }
 
   while chosen.size < limits.max_results {
+    invariant is_heap(queue.items(), is_better)
+    invariant window.targets == targets and window.kinds == kinds
+    invariant chosen.size <= limits.max_results and is_ranking(chosen)
+    invariant every queued in queue.items() { qualifies(queued, targets, kinds, limits) }
+    invariant every taken in chosen { qualifies(taken, targets, kinds, limits) }
+    invariant every taken in chosen {
+      every queued in queue.items() { taken.cost <= queued.cost }
+    }
+
+    invariant reach.size == kinds.size and never_falls(reach)
+    invariant every start, end in reach { end <= kinds.size and end - start <= limits.longest }
+    invariant every taken in chosen {
+      every start in 0..taken.end { reach[start] <= taken.start }
+    }
+
+    invariant every other: Span {
+      if qualifies(other, targets, kinds, limits) and other.end <= reach[other.start] {
+        is_pending(other, queue.items())
+      }
+    }
+
+    invariant every other: Span {
+      if qualifies(other, targets, kinds, limits) and other.end > reach[other.start] {
+        is_displaced(other, chosen)
+      }
+    }
+
     span = queue.pop(is_better) else break
     if span.end <= reach[span.start] {
       reserve(edit reach, span)
@@ -46,14 +122,55 @@ pub fn best_spans(targets: [Target], kinds: [Int], limits: Limits) -> List<Span>
 
 // Returns the cheapest span from this start that qualifies, and the shortest of those that tie.
 fn best_from(edit window: Window, start: Int, last_end: Int, limits: Limits) -> Span? {
+  proved require 0 <= start and last_end <= window.kinds.size and last_end - start <= limits.longest
+
+  spec targets = old window.targets
+  spec kinds = old window.kinds
+
+  claim window.targets == targets and window.kinds == kinds
+  claim if result is some(span) {
+    qualifies(span, targets, kinds, limits) and span.start == start and span.end <= last_end
+  }
+
+  claim every other: Span {
+    if qualifies(other, targets, kinds, limits) and other.start == start and other.end <= last_end {
+      result is some(span) and span.cost <= other.cost
+    }
+  }
+
   if last_end - start < limits.shortest { return none }
 
   var best: Span? = none, budget = limits.max_cost
   for end in start + limits.shortest..last_end + 1 {
+    invariant window.targets == targets and window.kinds == kinds
+    invariant if best is some(span) {
+      qualifies(span, targets, kinds, limits)
+        and span.start == start
+        and span.end <= last_end
+        and budget == span.cost - 1
+    } else {
+      budget == limits.max_cost
+    }
+
+    invariant every other: Span {
+      if qualifies(other, targets, kinds, limits) and other.start == start and other.end < end {
+        other.cost > budget
+      }
+    }
+
     window.move_to(start, end)
 
     // A surplus only grows with the window, so no longer one could be within the budget.
-    if window.surplus_cost() > budget { break }
+    if window.surplus_cost() > budget {
+      prove every further in end..last_end + 1 {
+        counted_cost(targets, kinds[start..further]) > budget
+      } by {
+        target.surplus_only_grows(targets, kinds, start, end, further)
+      }
+
+      break
+    }
+
     if window.has_required() and window.cost() <= budget {
       best = Span { start, end, cost: window.cost() }
       budget = window.cost() - 1
@@ -66,8 +183,25 @@ fn best_from(edit window: Window, start: Int, last_end: Int, limits: Limits) -> 
 // Stops any other span from reaching into this one. An earlier start never reaches further than a
 // later one, so the walk back ends at the first that falls short.
 fn reserve(edit reach: [Int], span: Span) {
+  proved require never_falls(reach) and span.end <= reach.size
+
+  claim never_falls(reach)
+  claim every start, end in reach {
+    end == if start < span.end { min((old reach)[start], span.start) } else { (old reach)[start] }
+  }
+
   for start in reverse 0..span.end {
+    invariant every at, end in reach {
+      end == if start <= at < span.end { min((old reach)[at], span.start) } else { (old reach)[at] }
+    }
+
     if reach[start] <= span.start { break }
     reach[start] = span.start
+  }
+}
+
+spec fn never_falls(reach: [Int]) -> Bool {
+  every later in 0..reach.size {
+    every earlier in 0..later { reach[earlier] <= reach[later] }
   }
 }

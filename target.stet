@@ -64,3 +64,28 @@ pub spec fn counted_cost(targets: [Target], kinds: [Int]) -> Int {
 pub spec fn includes_required(targets: [Target], kinds: [Int]) -> Bool {
   every kind, target in targets { kinds.count_of(kind) >= target.required }
 }
+
+// However far a window is extended, it costs at least what its surplus does now.
+pub proof fn surplus_only_grows(
+  targets: [Target],
+  kinds: [Int],
+  start: Int,
+  end: Int,
+  further: Int,
+) {
+  require 0 <= start <= end <= further <= kinds.size
+
+  claim counted_surplus_cost(targets, kinds[start..end])
+    <= counted_cost(targets, kinds[start..further])
+
+  short = kinds[start..end]
+  long = kinds[start..further]
+  prove long == short + kinds[end..further]
+  prove every kind, target in targets {
+    target.exact_surplus_cost(short.count_of(kind))
+      <= target.exact_surplus_cost(long.count_of(kind))
+  }
+
+  prove counted_shortage_cost(targets, long) >= 0
+  prove counted_surplus_cost(targets, short) <= counted_surplus_cost(targets, long)
+}
