@@ -2,6 +2,8 @@
 
 pub module
 
+part counting, proofs/kinds
+
 import ./search
 import ./target { Target }
 
@@ -48,14 +50,44 @@ pub type Mix<T: Key + Copy> {
   pub readonly others: Others,
   kinds: Map<T, Int>,
 }
+  claim every kind, ingredient in @ingredients {
+    every symbol in ingredient.symbols { @kinds.get(symbol) == kind }
+  }
+  claim every symbol, kind in @kinds {
+    0 <= kind < @ingredients.size and @ingredients[kind].symbols.has(symbol)
+  }
 
 pub fn Mix.new(take ingredients: List<Ingredient<T>>, others: Others = Others {}) -> Mix<T>
     fails MixError {
+  spec given = old ingredients
+
+  claim if succeeds { result.ingredients == given and result.others == others }
+  claim succeeds == every at, ingredient in given {
+    not ingredient.symbols.is_empty()
+      and ingredient.required <= ingredient.wanted
+      and every earlier in 0..at {
+        every symbol in ingredient.symbols { not given[earlier].symbols.has(symbol) }
+      }
+  }
+
   var kinds = Map<T, Int>()
   for kind, ingredient in ingredients {
+    invariant every at in 0..kind {
+      every symbol in ingredients[at].symbols { kinds.get(symbol) == at }
+    }
+
+    invariant every symbol, at in kinds { 0 <= at < kind and ingredients[at].symbols.has(symbol) }
+
     if ingredient.symbols.is_empty() { fail :no_symbols(kind) }
     if ingredient.required > ingredient.wanted { fail :requires_more_than_wanted(kind) }
-    for symbol in ingredient.symbols {
+    for position, symbol in ingredient.symbols {
+      invariant every at in 0..kind {
+        every each in ingredients[at].symbols { kinds.get(each) == at }
+      }
+
+      invariant every each in ingredient.symbols[..position] { kinds.get(each) == kind }
+      invariant every each, at in kinds { 0 <= at <= kind and ingredients[at].symbols.has(each) }
+
       // An item that could be counted in two ways would have no one shortage or surplus.
       if kinds.get(symbol) is some(first) and first != kind { fail :shared_symbol(first, kind) }
       kinds[symbol] = kind
@@ -98,6 +130,8 @@ CostOverflow is Shown {
 
 // Counts all of the items as one window. This can show why a search didn't return that window.
 pub fn Mix.compare(self, items: [T]) -> Comparison<T> fails CostOverflow {
+  claim if succeeds { @is_comparison_of(items, result) }
+
   if not target.costs_fit(@targets(), items.size) { fail CostOverflow { length: items.size } }
   @comparison(items)
 }
@@ -159,15 +193,23 @@ fn Mix.stretch(self, sequence: [T], span: search.Span) -> Stretch<T> {
 }
 
 fn Mix.comparison(self, items: [T]) -> Comparison<T> {
-  var counts = List.filled(@ingredients.size + 1, 0), others = Map<T, Int>()
-  for item in items {
-    kind = @kind_of(item)
-    counts[kind] += 1
-    if kind == @ingredients.size { others.increment(item) }
+  claim @is_comparison_of(items, result)
+
+  (counts, others) = @count_kinds(items)
+  var shortages = List<Difference<T>>(), surpluses = List<Difference<T>>()
+  for kind, ingredient in @ingredients {
+    invariant are_shortages_of(@ingredients[..kind], items, shortages)
+    invariant are_surpluses_of(@ingredients[..kind], items, surpluses)
+    invariant shortages.sum(each => each.cost)
+      == @ingredients[..kind].sum(each => each.shortage_cost_in(items))
+    invariant surpluses.sum(each => each.cost)
+      == @ingredients[..kind].sum(each => each.surplus_cost_in(items))
+
+    found = counts[kind]
+    if found < ingredient.wanted { shortages.push(ingredient.difference(kind, found)) }
+    if found > ingredient.wanted { surpluses.push(ingredient.difference(kind, found)) }
   }
 
-  shortages = @shortages(counts)
-  surpluses = @surpluses(counts)
   others_cost = @others.target().cost_of_surplus(counts[@ingredients.size])
   Comparison {
     cost: shortages.sum(each => each.cost) + surpluses.sum(each => each.cost) + others_cost,
@@ -179,43 +221,40 @@ fn Mix.comparison(self, items: [T]) -> Comparison<T> {
   }
 }
 
-fn Mix.shortages(self, counts: [Int]) -> List<Difference<T>> {
-  var shortages = List<Difference<T>>()
-  for kind, ingredient in @ingredients {
-    if counts[kind] < ingredient.wanted {
-      shortages.push(Difference {
-        ingredient: kind,
-        symbols: ingredient.symbols,
-        count: ingredient.wanted - counts[kind],
-        cost: ingredient.target().cost_of_shortage(counts[kind]),
-      })
-    }
+// Returns how many items there are of each kind, and of each symbol that belongs to no ingredient.
+fn Mix.count_kinds(self, items: [T]) -> (List<Int>, Map<T, Int>) {
+  claim @are_counts_of(items, result.0) and @are_others_of(items, result.1)
+
+  var counts = List.filled(@ingredients.size + 1, 0), others = Map<T, Int>()
+  for at, item in items {
+    invariant @are_counts_of(items[..at], counts) and @are_others_of(items[..at], others)
+
+    kind = @kind_of(item)
+    counts[kind] += 1
+    if kind == @ingredients.size { others.increment(item) }
   }
 
-  shortages
+  (counts, others)
 }
 
-fn Mix.surpluses(self, counts: [Int]) -> List<Difference<T>> {
-  var surpluses = List<Difference<T>>()
-  for kind, ingredient in @ingredients {
-    if counts[kind] > ingredient.wanted {
-      surpluses.push(Difference {
-        ingredient: kind,
-        symbols: ingredient.symbols,
-        count: counts[kind] - ingredient.wanted,
-        cost: ingredient.target().cost_of_surplus(counts[kind]),
-      })
-    }
-  }
+fn Mix.kind_of(self, item: T) -> Int {
+  claim every kind: Int { (result == kind) == @is_of_kind(item, kind) }
 
-  surpluses
+  @kinds.get(item) else @ingredients.size
 }
-
-fn Mix.kind_of(self, item: T) -> Int { @kinds.get(item) else @ingredients.size }
 
 // Returns the target for each kind of item.
 fn Mix.targets(self) -> List<Target> {
   @ingredients.map(ingredient => ingredient.target()) + [@others.target()]
+}
+
+fn Ingredient.difference(self, position: Int, found: Count) -> Difference<T> {
+  Difference {
+    ingredient: position,
+    symbols: @symbols,
+    count: (found - @wanted).abs(),
+    cost: @target().cost_of_shortage(found) + @target().cost_of_surplus(found),
+  }
 }
 
 fn Ingredient.target(self) -> Target {

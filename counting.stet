@@ -1,0 +1,94 @@
+// The terms that the package's claims use. Each is a direct count of the caller's own symbols, and
+// uses none of the code that it checks.
+
+part of ingredients
+
+pub spec fn Ingredient.count_in(self, items: [T]) -> Int { items.count(item => @symbols.has(item)) }
+
+pub spec fn Ingredient.shortage_cost_in(self, items: [T]) -> Int {
+  max(@wanted - @count_in(items), 0) * @shortage_cost
+}
+
+pub spec fn Ingredient.surplus_cost_in(self, items: [T]) -> Int {
+  max(@count_in(items) - @wanted - @tolerated, 0) * @surplus_cost
+}
+
+pub spec fn Mix.is_other(self, item: T) -> Bool {
+  every ingredient in @ingredients { not ingredient.symbols.has(item) }
+}
+
+pub spec fn Mix.others_cost_in(self, items: [T]) -> Int {
+  max(items.count(item => @is_other(item)) - @others.tolerated, 0) * @others.surplus_cost
+}
+
+pub spec fn Mix.cost_of(self, items: [T]) -> Int {
+  @ingredients.sum(ingredient => ingredient.shortage_cost_in(items))
+    + @ingredients.sum(ingredient => ingredient.surplus_cost_in(items))
+    + @others_cost_in(items)
+}
+
+pub spec fn Mix.has_required_in(self, items: [T]) -> Bool {
+  every ingredient in @ingredients { ingredient.count_in(items) >= ingredient.required }
+}
+
+pub spec fn Mix.is_comparison_of(self, items: [T], comparison: Comparison<T>) -> Bool {
+  comparison.cost == @cost_of(items)
+    and comparison.has_required == @has_required_in(items)
+    and are_shortages_of(@ingredients, items, comparison.shortages)
+    and are_surpluses_of(@ingredients, items, comparison.surpluses)
+    and @are_others_of(items, comparison.others)
+    and comparison.others_cost == @others_cost_in(items)
+}
+
+// Every entry is a true shortage, and every true shortage has one entry.
+pub spec fn are_shortages_of<T: Key + Copy>(
+  ingredients: [Ingredient<T>],
+  items: [T],
+  listed: [Difference<T>],
+) -> Bool {
+  is_in_order(listed)
+    and (every entry in listed {
+      ingredients.get(entry.ingredient) is some(ingredient)
+        and entry.symbols == ingredient.symbols
+        and entry.count == ingredient.wanted - ingredient.count_in(items)
+        and entry.count > 0
+        and entry.cost == ingredient.shortage_cost_in(items)
+    })
+    and every at, ingredient in ingredients {
+      ingredient.count_in(items) >= ingredient.wanted
+        or any entry in listed { entry.ingredient == at }
+    }
+}
+
+pub spec fn are_surpluses_of<T: Key + Copy>(
+  ingredients: [Ingredient<T>],
+  items: [T],
+  listed: [Difference<T>],
+) -> Bool {
+  is_in_order(listed)
+    and (every entry in listed {
+      ingredients.get(entry.ingredient) is some(ingredient)
+        and entry.symbols == ingredient.symbols
+        and entry.count == ingredient.count_in(items) - ingredient.wanted
+        and entry.count > 0
+        and entry.cost == ingredient.surplus_cost_in(items)
+    })
+    and every at, ingredient in ingredients {
+      ingredient.count_in(items) <= ingredient.wanted
+        or any entry in listed { entry.ingredient == at }
+    }
+}
+
+pub spec fn Mix.are_others_of(self, items: [T], listed: Map<T, Int>) -> Bool {
+  every symbol: T {
+    if @is_other(symbol) and items.has(symbol) {
+      listed.get(symbol) is some(count) and count == items.count(item => item == symbol)
+    } else {
+      not listed.has(symbol)
+    }
+  }
+}
+
+spec fn is_in_order<T: Key + Copy>(listed: [Difference<T>]) -> Bool {
+  every at in 1..listed.size { listed[at - 1].ingredient < listed[at].ingredient }
+}
