@@ -27,6 +27,14 @@ pub spec fn Mix.cost_of(self, items: [T]) -> Int {
     + @others_cost_in(items)
 }
 
+// The worst shortage and the worst surplus of everything at once, in a window of this length.
+pub spec fn Mix.cost_ceiling(self, length: Int) -> Int {
+  @ingredients.sum(
+    each => each.wanted * each.shortage_cost
+      + max(length - each.wanted - each.tolerated, 0) * each.surplus_cost
+  ) + max(length - @others.tolerated, 0) * @others.surplus_cost
+}
+
 pub spec fn Mix.has_required_in(self, items: [T]) -> Bool {
   every ingredient in @ingredients { ingredient.count_in(items) >= ingredient.required }
 }
@@ -38,6 +46,18 @@ pub spec fn Mix.is_comparison_of(self, items: [T], comparison: Comparison<T>) ->
     and are_surpluses_of(@ingredients, items, comparison.surpluses)
     and @are_others_of(items, comparison.others)
     and comparison.others_cost == @others_cost_in(items)
+}
+
+pub spec fn Mix.is_stretch_of(self, sequence: [T], stretch: Stretch<T>) -> Bool {
+  if not 0 <= stretch.start < stretch.end <= sequence.size { return false }
+
+  items = sequence[stretch.start..stretch.end]
+  @has_required_in(items)
+    and stretch.cost == @cost_of(items)
+    and are_shortages_of(@ingredients, items, stretch.shortages)
+    and are_surpluses_of(@ingredients, items, stretch.surpluses)
+    and @are_others_of(items, stretch.others)
+    and stretch.others_cost == @others_cost_in(items)
 }
 
 // Every entry is a true shortage, and every true shortage has one entry.

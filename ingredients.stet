@@ -130,9 +130,10 @@ CostOverflow is Shown {
 
 // Counts all of the items as one window. This can show why a search didn't return that window.
 pub fn Mix.compare(self, items: [T]) -> Comparison<T> fails CostOverflow {
+  claim succeeds == (@cost_ceiling(items.size) <= Int.max_value())
   claim if succeeds { @is_comparison_of(items, result) }
 
-  if not target.costs_fit(@targets(), items.size) { fail CostOverflow { length: items.size } }
+  @check_costs_fit(items.size)
   @comparison(items)
 }
 
@@ -166,19 +167,66 @@ pub fn Mix.find(
   max_cost: Cost = Int.max_value(),
   max_results: Count = Int.max_value(),
 ) -> List<Stretch<T>> fails InvalidLengths | CostOverflow {
+  claim succeeds
+    == (1 <= shortest <= longest and @cost_ceiling(min(longest, sequence.size)) <= Int.max_value())
+
+  // Each result has the required items, agrees with a direct count, and keeps to the limits.
+  claim if succeeds {
+    result.size <= max_results and every stretch in result {
+      @is_stretch_of(sequence, stretch)
+        and shortest <= stretch.end - stretch.start <= longest
+        and stretch.cost <= max_cost
+    }
+  }
+
+  // Results never overlap, and the cheapest come first.
+  claim if succeeds {
+    every at, later in result {
+      every earlier in result[..at] {
+        (earlier.end <= later.start or later.end <= earlier.start) and earlier.cost <= later.cost
+      }
+    }
+  }
+
+  // A window that qualifies is never passed over for a worse one.
+  claim if succeeds {
+    every start in 0..sequence.size {
+      every end in start + shortest..=min(start + longest, sequence.size) {
+        cost = @cost_of(sequence[start..end])
+        if @has_required_in(sequence[start..end]) and cost <= max_cost {
+          (any stretch in result {
+            stretch.start < end and start < stretch.end and stretch.cost <= cost
+          }) or (result.size == max_results and every stretch in result { stretch.cost <= cost })
+        }
+      }
+    }
+  }
+
   // Returning nothing would hide that the caller had swapped the lengths.
   if not 1 <= shortest <= longest { fail InvalidLengths { shortest, longest } }
 
-  targets = @targets()
-  length = min(longest, sequence.size)
-  if not target.costs_fit(targets, length) { fail CostOverflow { length } }
+  @check_costs_fit(min(longest, sequence.size))
 
+  targets = @targets()
   kinds = sequence.map(item => @kind_of(item))
   limits = search.Limits { shortest, longest, max_cost, max_results }
-  search.best_spans(targets, kinds, limits).map(span => @stretch(sequence, span))
+  spans = search.best_spans(targets, kinds, limits)
+  proof @spans_agree(targets, sequence, kinds, limits, spans)
+  spans.map(span => @stretch(sequence, span))
+}
+
+// Checking once, before any window is counted, keeps the failure from depending on the items.
+fn Mix.check_costs_fit(self, length: Size) fails CostOverflow {
+  claim succeeds == (@cost_ceiling(length) <= Int.max_value())
+
+  targets = @targets()
+  proof @ceilings_agree(targets, length)
+  if not target.costs_fit(targets, length) { fail CostOverflow { length } }
 }
 
 fn Mix.stretch(self, sequence: [T], span: search.Span) -> Stretch<T> {
+  claim result.start == span.start and result.end == span.end and result.cost == span.cost
+
   Comparison { shortages, surpluses, others, others_cost, .. } =
     @comparison(sequence[span.start..span.end])
   Stretch {
@@ -245,6 +293,8 @@ fn Mix.kind_of(self, item: T) -> Int {
 
 // Returns the target for each kind of item.
 fn Mix.targets(self) -> List<Target> {
+  claim @are_targets(result)
+
   @ingredients.map(ingredient => ingredient.target()) + [@others.target()]
 }
 

@@ -38,6 +38,20 @@ pub spec fn is_ranking(spans: [Span]) -> Bool {
   }
 }
 
+pub spec fn leaves_nothing_better(
+  chosen: [Span],
+  targets: [Target],
+  kinds: [Int],
+  limits: Limits,
+) -> Bool {
+  every other: Span {
+    if qualifies(other, targets, kinds, limits) {
+      is_displaced(other, chosen)
+        or (chosen.size == limits.max_results and every span in chosen { span.cost <= other.cost })
+    }
+  }
+}
+
 // A span that was chosen counts as displacing itself.
 pub spec fn is_displaced(other: Span, chosen: [Span]) -> Bool {
   any span in chosen { overlap(span, other) and span.cost <= other.cost }
@@ -53,12 +67,7 @@ pub fn best_spans(targets: [Target], kinds: [Int], limits: Limits) -> List<Span>
   claim result.size <= limits.max_results
   claim every span in result { qualifies(span, targets, kinds, limits) }
   claim is_ranking(result)
-  claim every other: Span {
-    if qualifies(other, targets, kinds, limits) {
-      is_displaced(other, result)
-        or (result.size == limits.max_results and every span in result { span.cost <= other.cost })
-    }
-  }
+  claim leaves_nothing_better(result, targets, kinds, limits)
 
   var window = Window.new(targets, kinds), queue = Heap<Span>(), chosen = List<Span>()
 

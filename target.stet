@@ -28,8 +28,13 @@ pub fn Target.cost_of_surplus(self, count: Count) -> Int {
 // Whether an Int can hold every target's worst shortage and worst surplus together, in a window of
 // up to this length.
 pub fn costs_fit(targets: [Target], length: Size) -> Bool {
+  claim result == (targets.sum(each => each.cost_ceiling(length)) <= Int.max_value())
+
   var room = i128(Int.max_value())
-  for target in targets {
+  for at, target in targets {
+    invariant room >= 0
+      and room == Int.max_value() - targets[..at].sum(each => each.cost_ceiling(length))
+
     room -= i128(target.wanted) * target.shortage_cost
     charged = i128(length) - target.wanted - target.tolerated
     if charged > 0 { room -= charged * target.surplus_cost }
@@ -47,6 +52,12 @@ pub spec fn Target.exact_shortage_cost(self, count: Int) -> Int {
 
 pub spec fn Target.exact_surplus_cost(self, count: Int) -> Int {
   max(count - @wanted - @tolerated, 0) * @surplus_cost
+}
+
+pub spec fn Target.cost_ceiling(self, length: Int) -> Int {
+  claim result >= 0
+
+  @exact_shortage_cost(0) + @exact_surplus_cost(length)
 }
 
 pub spec fn counted_shortage_cost(targets: [Target], kinds: [Int]) -> Int {
