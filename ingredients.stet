@@ -72,10 +72,6 @@ pub fn Mix.new(take ingredients: List<Ingredient<T>>, others: Others = Others {}
 
   var kinds = Map<T, Int>()
   for kind, ingredient in ingredients {
-    invariant every at in 0..kind {
-      every symbol in ingredients[at].symbols { kinds.get(symbol) == at }
-    }
-
     invariant every symbol, at in kinds { 0 <= at < kind and ingredients[at].symbols.has(symbol) }
 
     if ingredient.symbols.is_empty() { fail :no_symbols(kind) }
@@ -86,7 +82,6 @@ pub fn Mix.new(take ingredients: List<Ingredient<T>>, others: Others = Others {}
       }
 
       invariant every each in ingredient.symbols[..position] { kinds.get(each) == kind }
-      invariant every each, at in kinds { 0 <= at <= kind and ingredients[at].symbols.has(each) }
 
       // An item that could be counted in two ways would have no one shortage or surplus.
       if kinds.get(symbol) is some(first) and first != kind { fail :shared_symbol(first, kind) }

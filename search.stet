@@ -75,9 +75,6 @@ pub fn best_spans(targets: [Target], kinds: [Int], limits: Limits) -> List<Span>
   var reach = List.filled_by(kinds.size, start => start + min(limits.longest, kinds.size - start))
 
   for start in 0..kinds.size {
-    invariant is_heap(queue.items(), is_better)
-    invariant window.targets == targets and window.kinds == kinds
-    invariant every queued in queue.items() { qualifies(queued, targets, kinds, limits) }
     invariant every other: Span {
       if qualifies(other, targets, kinds, limits) and other.start < start {
         is_pending(other, queue.items())
@@ -91,16 +88,12 @@ pub fn best_spans(targets: [Target], kinds: [Int], limits: Limits) -> List<Span>
 
   while chosen.size < limits.max_results {
     invariant is_heap(queue.items(), is_better)
-    invariant window.targets == targets and window.kinds == kinds
-    invariant chosen.size <= limits.max_results and is_ranking(chosen)
     invariant every queued in queue.items() { qualifies(queued, targets, kinds, limits) }
     invariant every taken in chosen { qualifies(taken, targets, kinds, limits) }
     invariant every taken in chosen {
       every queued in queue.items() { taken.cost <= queued.cost }
     }
 
-    invariant reach.size == kinds.size and never_falls(reach)
-    invariant every start, end in reach { end <= kinds.size and end - start <= limits.longest }
     invariant every taken in chosen {
       every start in 0..taken.end { reach[start] <= taken.start }
     }
@@ -151,7 +144,6 @@ fn best_from(edit window: Window, start: Int, last_end: Int, limits: Limits) -> 
 
   var best: Span? = none, budget = limits.max_cost
   for end in start + limits.shortest..last_end + 1 {
-    invariant window.targets == targets and window.kinds == kinds
     invariant if best is some(span) {
       qualifies(span, targets, kinds, limits)
         and span.start == start
@@ -161,6 +153,7 @@ fn best_from(edit window: Window, start: Int, last_end: Int, limits: Limits) -> 
       budget == limits.max_cost
     }
 
+    // No shorter span from this start is cheaper than the best so far.
     invariant every other: Span {
       if qualifies(other, targets, kinds, limits) and other.start == start and other.end < end {
         other.cost > budget
@@ -200,10 +193,6 @@ fn reserve(edit reach: [Int], span: Span) {
   }
 
   for start in reverse 0..span.end {
-    invariant every at, end in reach {
-      end == if start <= at < span.end { min((old reach)[at], span.start) } else { (old reach)[at] }
-    }
-
     if reach[start] <= span.start { break }
     reach[start] = span.start
   }

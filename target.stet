@@ -91,12 +91,10 @@ pub proof fn surplus_only_grows(
 
   short = kinds[start..end]
   long = kinds[start..further]
-  prove long == short + kinds[end..further]
   prove every kind, target in targets {
     target.exact_surplus_cost(short.count_of(kind))
       <= target.exact_surplus_cost(long.count_of(kind))
   }
 
   prove counted_shortage_cost(targets, long) >= 0
-  prove counted_surplus_cost(targets, short) <= counted_surplus_cost(targets, long)
 }

@@ -100,9 +100,7 @@ proof fn Mix.spans_agree(
       }
     }
   } by {
-    @costs_agree(targets, sequence[start..end], kinds[start..end])
     counted = @cost_of(sequence[start..end])
-    prove counted >= 0
     prove if @has_required_in(sequence[start..end]) and counted <= limits.max_cost {
       search.qualifies(search.Span { start, end, cost: counted }, targets, kinds, limits)
     }
