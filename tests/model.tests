@@ -1,6 +1,6 @@
 // Checks the package from outside, against a slow model that shares none of its code.
 
-import ingredients { Comparison, Difference, Ingredient, Mix, Others, Stretch }
+import ingredients { Comparison, CostOverflow, Difference, Ingredient, Mix, Others, Stretch }
 import random
 
 data Search {
@@ -129,4 +129,27 @@ test "no other choice would have had more stretches at the lowest cost" (seed: u
   }
 
   expect search.run().count(stretch => stretch.cost == lowest) == most[search.sequence.size]
+}
+
+test "with huge costs, a search is either refused or scales exactly" (seed: u64) {
+  var rng = random.new(seed)
+  small = Search { ..random_search(edit rng), max_cost: Int.max_value() }
+  found = small.run()
+  for bits in 54..=60 {
+    scale = 1 << bits
+    var huge = copy small
+    huge.others.surplus_cost *= scale
+    for edit ingredient in huge.ingredients {
+      ingredient.shortage_cost *= scale
+      ingredient.surplus_cost *= scale
+    }
+
+    scaled = huge.run() catch CostOverflow(_) {
+      expect bits > 54
+      continue
+    }
+
+    expect scaled.map(each => (each.start, each.end, each.cost))
+      == found.map(each => (each.start, each.end, each.cost * scale))
+  }
 }
