@@ -88,11 +88,11 @@ range of lengths, set `max_cost`, since a window stops growing once its surplus 
 - A window that qualifies is left out only if it overlaps a result that costs no more, or there are
   already `max_results` results that cost no more.
 - A mix, a search or a comparison is refused in exactly the cases given above.
+- A search always ends.
 
 The proofs are checked for symbols of Text and bytes, and the one about shuffling for Ints. They
 cover the calls that return.
 
-Only tested, mostly against a slow model: how ties are broken, which error a refusal names, that a
-search ends, and that one that's accepted never overflows. Indexes and arithmetic are checked at run
-time, and so is a negative count or cost, which panics. Use `Count.of(n)` or `Cost.of(n)` on a
-number from outside.
+Only tested: how ties are broken, which error a refusal names, and that a search that's accepted
+never overflows. Indexes and arithmetic are checked at run time, and so is a negative count or cost,
+which panics. Use `Count.of(n)` or `Cost.of(n)` on a number from outside.

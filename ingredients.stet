@@ -162,6 +162,7 @@ pub fn Mix.find(
   max_cost: Cost = Int.max_value(),
   max_results: Count = Int.max_value(),
 ) -> List<Stretch<T>> fails InvalidLengths | CostOverflow {
+  claim terminates
   claim succeeds
     == (1 <= shortest <= longest and @cost_ceiling(min(longest, sequence.size)) <= Int.max_value())
 

@@ -87,6 +87,9 @@ pub fn best_spans(targets: [Target], kinds: [Int], limits: Limits) -> List<Span>
   }
 
   while chosen.size < limits.max_results {
+    // Each pass removes a span, or replaces it with one that ends sooner.
+    decreases queue.items().sum(queued => queued.end)
+
     invariant is_heap(queue.items(), is_better)
     invariant every queued in queue.items() { qualifies(queued, targets, kinds, limits) }
     invariant every taken in chosen { qualifies(taken, targets, kinds, limits) }

@@ -70,14 +70,32 @@ pub fn Window.move_to(edit self, start: Int, end: Int) {
   claim @start == start and @end == end
   claim @targets == old @targets and @kinds == old @kinds
 
-  while @start < min(start, @end) { @drop_first() }
-  while @end > max(end, @start) { @drop_last() }
+  while @start < min(start, @end) {
+    decreases @end - @start
+
+    @drop_first()
+  }
+
+  while @end > max(end, @start) {
+    decreases @end - @start
+
+    @drop_last()
+  }
 
   // An empty window can jump, however far.
   if @start == @end { (@start, @end) = (start, start) }
 
-  while @start > start { @add_previous() }
-  while @end < end { @add_next() }
+  while @start > start {
+    decreases @start - start
+
+    @add_previous()
+  }
+
+  while @end < end {
+    decreases end - @end
+
+    @add_next()
+  }
 }
 
 fn Window.drop_first(edit self) {
