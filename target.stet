@@ -96,5 +96,6 @@ pub proof fn surplus_only_grows(
       <= target.exact_surplus_cost(long.count_of(kind))
   }
 
+  // The rest of the longer window's cost can only add to that.
   prove counted_shortage_cost(targets, long) >= 0
 }
