@@ -75,9 +75,10 @@ window that still fits. `longest` may be more than the sequence has.
 `CostOverflow` if all the worst shortages and surpluses for their longest window wouldn't fit in an
 Int together.
 
-A search's time grows with the sequence's size times the number of lengths, and its memory with the
-size alone. A million items at lengths 5 to 20 take under a second and about 100 MB at most. With a wide
-range of lengths, set `max_cost`, since a window stops growing once its surplus alone costs more.
+A search's time grows roughly with the sequence's size times the number of lengths, and its memory
+with the size alone. A million items at lengths 5 to 20 take under a second and about 100 MB at
+most. With a wide range of lengths, set `max_cost`, since a window stops growing once its surplus
+alone costs more.
 
 ## What's proved
 - Shuffling a window's items changes neither its cost nor whether it has the required items.
