@@ -81,7 +81,8 @@ most. With a wide range of lengths, set `max_cost`, since a window stops growing
 alone costs more.
 
 ## What's proved
-- Shuffling a window's items changes neither its cost nor whether it has the required items.
+- Shuffling a window's items changes neither its cost nor whether it has the required items. That
+  goes for a search's result too: `compare` gives its items, in any order, the cost that it has.
 - Every result includes all the required items, and results never overlap.
 - Each listed shortage, surplus and other symbol agrees exactly with a direct count of the stretch,
   and none is left out or listed twice. So do the costs. The same goes for `compare`.
@@ -91,8 +92,8 @@ alone costs more.
 - A mix, a search or a comparison is refused in exactly the cases given above.
 - A search always ends.
 
-The proofs are checked for symbols of Text and bytes, and the one about shuffling for Ints. They
-cover the calls that return.
+All of the proofs are checked for symbols of Text, Str, Int and u8, and for one sample variant and
+one sample record. They cover the calls that return.
 
 Only tested: how ties are broken, which error a refusal names, and that a search that's accepted
 never overflows. Indexes and arithmetic are checked at run time, and so is a negative count or cost,

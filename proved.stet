@@ -1,9 +1,85 @@
 // Laws about more than one call. The package's users can't import this file.
 
-import ./ingredients { Mix }
+import ./ingredients { Cost, Count, Ingredient, Mix, Others }
 
-// Every result of a search is claimed to cost `cost_of` its items, so this covers searches too.
-pub proof fn shuffling_never_changes_a_cost(mix: Mix<Int>, items: [Int], shuffled: [Int]) {
+// Generic code is only proved for the types that it's used with. So these use the whole package,
+// and the laws below, with each kind of symbol that the README offers.
+pub fn with_text(calls: Calls<Text>) { make(calls) }
+pub fn with_borrowed_text(calls: Calls<Str>) { make(calls) }
+pub fn with_numbers(calls: Calls<Int>) { make(calls) }
+pub fn with_bytes(calls: Calls<u8>) { make(calls) }
+pub fn with_variants(calls: Calls<Event>) { make(calls) }
+pub fn with_records(calls: Calls<Request>) { make(calls) }
+
+pub type Event = retry | timeout | exit(Int) | message(Text)
+pub data Request { path: Text, status: u16 }
+
+// The arguments for a mix, a search and a comparison.
+pub data Calls<T: Key + Copy> {
+  ingredients: List<Ingredient<T>>,
+  others: Others,
+  sequence: List<T>,
+  shortest: Int,
+  longest: Int,
+  max_cost: Cost,
+  max_results: Count,
+  shuffled: List<T>,
+}
+
+fn make<T: Key + Copy>(calls: Calls<T>) {
+  Calls { ingredients, others, sequence, shortest, longest, max_cost, max_results, shuffled } =
+    calls
+  mix = Mix<T>.new(ingredients, others)
+  _ = mix.find(sequence, shortest, longest, max_cost, max_results)
+  _ = mix.compare(shuffled)
+  proof shuffling_a_window_keeps_its_cost(mix, sequence, shuffled)
+  proof shuffling_a_result_keeps_its_cost(mix, calls)
+}
+
+pub proof fn shuffling_a_window_keeps_its_cost<T: Key + Copy>(
+  mix: Mix<T>,
+  items: [T],
+  shuffled: [T],
+) {
+  claim if is_permutation(items, shuffled) and mix.compare(items) returns before {
+    mix.compare(shuffled) returns after
+      and after.cost == before.cost
+      and after.has_required == before.has_required
+  }
+
+  if is_permutation(items, shuffled) { order_is_ignored(mix, items, shuffled) }
+}
+
+// In any order, a result's items have the required ones, and the cost that the search reported.
+pub proof fn shuffling_a_result_keeps_its_cost<T: Key + Copy>(mix: Mix<T>, calls: Calls<T>) {
+  (sequence, shuffled) = (calls.sequence, calls.shuffled)
+
+  claim if mix.find(
+    sequence, calls.shortest, calls.longest, calls.max_cost, calls.max_results,
+  ) returns found {
+    every stretch in found {
+      if is_permutation(sequence[stretch.start..stretch.end], shuffled) {
+        mix.compare(shuffled) returns after and after.cost == stretch.cost and after.has_required
+      }
+    }
+  }
+
+  prove every start in 0..sequence.size {
+    every end in start..=sequence.size {
+      if is_permutation(sequence[start..end], shuffled) {
+        mix.cost_of(sequence[start..end]) == mix.cost_of(shuffled)
+          and mix.has_required_in(sequence[start..end]) == mix.has_required_in(shuffled)
+      }
+    }
+  } by {
+    order_is_ignored(mix, sequence[start..end], shuffled)
+  }
+
+  longest = min(calls.longest, sequence.size)
+  prove if shuffled.size <= longest { mix.cost_ceiling(shuffled.size) <= mix.cost_ceiling(longest) }
+}
+
+proof fn order_is_ignored<T: Key + Copy>(mix: Mix<T>, items: [T], shuffled: [T]) {
   require is_permutation(items, shuffled)
 
   claim mix.cost_of(items) == mix.cost_of(shuffled)
