@@ -17,7 +17,8 @@
 4. Each listed shortage and surplus agrees exactly with a direct count of that stretch, and none is
    left out.
 5. A result costs what a direct count says, and keeps to the lengths and the cost that I asked for.
-6. A window that qualifies is never passed over for a worse one.
+6. A window that qualifies is never passed over for a worse one. Of two that cost the same, the
+   better is the one that ends first, and then the shorter.
 
 ## Other rules
 - A symbol that's repeated within one ingredient counts as if it were listed once.

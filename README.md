@@ -86,15 +86,16 @@ alone costs more.
 - Every result includes all the required items, and results never overlap.
 - Each listed shortage, surplus and other symbol agrees exactly with a direct count of the stretch,
   and none is left out or listed twice. So do the costs. The same goes for `compare`.
-- Results keep to the lengths, `max_cost` and `max_results`, and come cheapest first.
-- A window that qualifies is left out only if it overlaps a result that costs no more, or there are
-  already `max_results` results that cost no more.
+- Results keep to the lengths, `max_cost` and `max_results`. They come cheapest first, and ties are
+  broken as described above.
+- A window that qualifies is left out only if it overlaps a better result, or there are already
+  `max_results` better ones. Together with the order, that settles which stretches come back.
 - A mix, a search or a comparison is refused in exactly the cases given above.
 - A search always ends.
 
 All of the proofs are checked for symbols of Text, Str, Int and u8, and for one sample variant and
 one sample record. They cover the calls that return.
 
-Only tested: how ties are broken, which error a refusal names, and that a search that's accepted
+Only tested: which error a refusal names, and that a search that's accepted
 never overflows. Indexes and arithmetic are checked at run time, and so is a negative count or cost,
 which panics. Use `Count.of(n)` or `Cost.of(n)` on a number from outside.

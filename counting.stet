@@ -60,6 +60,15 @@ pub spec fn Mix.is_stretch_of(self, sequence: [T], stretch: Stretch<T>) -> Bool 
     and stretch.others_cost == @others_cost_in(items)
 }
 
+// Compares a result with a window that has this cost. The cheaper one is better, then the one that
+// ends first, and then the shorter one. So two windows are only as good as each other if they're
+// the same.
+pub spec fn Stretch.is_as_good_as(self, start: Int, end: Int, cost: Int) -> Bool {
+  @cost < cost
+    or (@cost == cost and @end < end)
+    or (@cost == cost and @end == end and @end - @start <= end - start)
+}
+
 // Every entry is a true shortage, and every true shortage has one entry.
 pub spec fn are_shortages_of<T: Key + Copy>(
   ingredients: [Ingredient<T>],

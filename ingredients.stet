@@ -175,24 +175,27 @@ pub fn Mix.find(
     }
   }
 
-  // Results never overlap, and the cheapest come first.
+  // Results never overlap, and the best come first.
   claim if succeeds {
     every at, later in result {
       every earlier in result[..at] {
-        (earlier.end <= later.start or later.end <= earlier.start) and earlier.cost <= later.cost
+        (earlier.end <= later.start or later.end <= earlier.start)
+          and earlier.is_as_good_as(later.start, later.end, later.cost)
       }
     }
   }
 
-  // A window that qualifies is never passed over for a worse one.
+  // A window that qualifies is never passed over for a worse one, even in a tie.
   claim if succeeds {
     every start in 0..sequence.size {
       every end in start + shortest..=min(start + longest, sequence.size) {
         cost = @cost_of(sequence[start..end])
         if @has_required_in(sequence[start..end]) and cost <= max_cost {
           (any stretch in result {
-            stretch.start < end and start < stretch.end and stretch.cost <= cost
-          }) or (result.size == max_results and every stretch in result { stretch.cost <= cost })
+            stretch.start < end and start < stretch.end and stretch.is_as_good_as(start, end, cost)
+          })
+            or (result.size == max_results
+              and every stretch in result { stretch.is_as_good_as(start, end, cost) })
         }
       }
     }

@@ -29,11 +29,18 @@ pub spec fn qualifies(span: Span, targets: [Target], kinds: [Int], limits: Limit
 
 pub spec fn overlap(a: Span, b: Span) -> Bool { a.start < b.end and b.start < a.end }
 
-// The spans are separate, and the cheapest come first.
+// The order that the claims rank spans in. It checks is_better, so it mustn't call that.
+pub spec fn is_as_good(a: Span, b: Span) -> Bool {
+  a.cost < b.cost
+    or (a.cost == b.cost and a.end < b.end)
+    or (a.cost == b.cost and a.end == b.end and a.start >= b.start)
+}
+
+// The spans are separate, and the best come first.
 pub spec fn is_ranking(spans: [Span]) -> Bool {
   every later in 0..spans.size {
     every earlier in 0..later {
-      not overlap(spans[earlier], spans[later]) and spans[earlier].cost <= spans[later].cost
+      not overlap(spans[earlier], spans[later]) and is_as_good(spans[earlier], spans[later])
     }
   }
 }
@@ -47,19 +54,19 @@ pub spec fn leaves_nothing_better(
   every other: Span {
     if qualifies(other, targets, kinds, limits) {
       is_displaced(other, chosen)
-        or (chosen.size == limits.max_results and every span in chosen { span.cost <= other.cost })
+        or (chosen.size == limits.max_results and every span in chosen { is_as_good(span, other) })
     }
   }
 }
 
 // A span that was chosen counts as displacing itself.
 pub spec fn is_displaced(other: Span, chosen: [Span]) -> Bool {
-  any span in chosen { overlap(span, other) and span.cost <= other.cost }
+  any span in chosen { overlap(span, other) and is_as_good(span, other) }
 }
 
-// The search will come back to this span's start before it chooses anything that costs more.
+// The search will come back to this span's start before it chooses anything worse.
 spec fn is_pending(other: Span, queued: [Span]) -> Bool {
-  any span in queued { span.start == other.start and span.cost <= other.cost }
+  any span in queued { span.start == other.start and is_as_good(span, other) }
 }
 
 // Returns the best span, then the best that doesn't overlap it, and so on.
@@ -94,7 +101,7 @@ pub fn best_spans(targets: [Target], kinds: [Int], limits: Limits) -> List<Span>
     invariant every queued in queue.items() { qualifies(queued, targets, kinds, limits) }
     invariant every taken in chosen { qualifies(taken, targets, kinds, limits) }
     invariant every taken in chosen {
-      every queued in queue.items() { taken.cost <= queued.cost }
+      every queued in queue.items() { is_as_good(taken, queued) }
     }
 
     invariant every taken in chosen {
@@ -139,7 +146,7 @@ fn best_from(edit window: Window, start: Int, last_end: Int, limits: Limits) -> 
 
   claim every other: Span {
     if qualifies(other, targets, kinds, limits) and other.start == start and other.end <= last_end {
-      result is some(span) and span.cost <= other.cost
+      result is some(span) and is_as_good(span, other)
     }
   }
 
@@ -150,16 +157,16 @@ fn best_from(edit window: Window, start: Int, last_end: Int, limits: Limits) -> 
     invariant if best is some(span) {
       qualifies(span, targets, kinds, limits)
         and span.start == start
-        and span.end <= last_end
+        and span.end < end
         and budget == span.cost - 1
     } else {
       budget == limits.max_cost
     }
 
-    // No shorter span from this start is cheaper than the best so far.
+    // No shorter span from this start is better than the best so far.
     invariant every other: Span {
       if qualifies(other, targets, kinds, limits) and other.start == start and other.end < end {
-        other.cost > budget
+        best is some(span) and is_as_good(span, other)
       }
     }
 

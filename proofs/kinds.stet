@@ -69,6 +69,11 @@ proof fn Mix.ceilings_agree(self, targets: [Target], length: Int) {
   prove targets == @ingredients.map(ingredient => ingredient.target()) + [@others.target()]
 }
 
+spec fn is_as_good(span: search.Span, start: Int, end: Int, cost: Int) -> Bool {
+  span.cost < cost
+    or (span.cost == cost and (span.end < end or (span.end == end and span.start >= start)))
+}
+
 // What the search over kinds says of its spans is also true of the symbols in them.
 proof fn Mix.spans_agree(
   self,
@@ -95,8 +100,11 @@ proof fn Mix.spans_agree(
     every end in start + limits.shortest..=min(start + limits.longest, sequence.size) {
       cost = @cost_of(sequence[start..end])
       if @has_required_in(sequence[start..end]) and cost <= limits.max_cost {
-        (any span in spans { span.start < end and start < span.end and span.cost <= cost })
-          or (spans.size == limits.max_results and every span in spans { span.cost <= cost })
+        (any span in spans {
+          span.start < end and start < span.end and is_as_good(span, start, end, cost)
+        })
+          or (spans.size == limits.max_results
+            and every span in spans { is_as_good(span, start, end, cost) })
       }
     }
   } by {
