@@ -90,12 +90,13 @@ alone costs more.
   broken as described above.
 - A window that qualifies is left out only if it overlaps a better result, or there are already
   `max_results` better ones. Together with the order, that settles which stretches come back.
-- A mix, a search or a comparison is refused in exactly the cases given above.
+- A mix, a search or a comparison is refused in exactly the cases given above, and its error
+  names the true cause.
 - A search always ends.
 
 All of the proofs are checked for symbols of Text, Str, Int and u8, and for one sample variant and
 one sample record. They cover the calls that return.
 
-Only tested: which error a refusal names, and that a search that's accepted
+Only tested: the wording of errors, and that a search that's accepted
 never overflows. Indexes and arithmetic are checked at run time, and so is a negative count or cost,
 which panics. Use `Count.of(n)` or `Cost.of(n)` on a number from outside.

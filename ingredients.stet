@@ -70,6 +70,13 @@ pub fn Mix.new(take ingredients: List<Ingredient<T>>, others: Others = Others {}
       }
   }
 
+  // An error names ingredients that really have that fault.
+  claim if fails :no_symbols(at) { given[at].symbols.is_empty() }
+  claim if fails :requires_more_than_wanted(at) { given[at].required > given[at].wanted }
+  claim if fails :shared_symbol(first, second) {
+    first < second and any symbol in given[second].symbols { given[first].symbols.has(symbol) }
+  }
+
   var kinds = Map<T, Int>()
   for kind, ingredient in ingredients {
     invariant every symbol, at in kinds { 0 <= at < kind and ingredients[at].symbols.has(symbol) }
@@ -126,6 +133,7 @@ CostOverflow is Shown {
 // Counts all of the items as one window. This can show why a search didn't return that window.
 pub fn Mix.compare(self, items: [T]) -> Comparison<T> fails CostOverflow {
   claim succeeds == (@cost_ceiling(items.size) <= Int.max_value())
+  claim if fails CostOverflow { length } { length == items.size }
   claim if succeeds { @is_comparison_of(items, result) }
 
   @check_costs_fit(items.size)
@@ -165,6 +173,15 @@ pub fn Mix.find(
   claim terminates
   claim succeeds
     == (1 <= shortest <= longest and @cost_ceiling(min(longest, sequence.size)) <= Int.max_value())
+
+  // Bad lengths are reported before an overflow, and each error has the lengths that caused it.
+  claim if fails {
+    if 1 <= shortest <= longest {
+      fails CostOverflow { length } and length == min(longest, sequence.size)
+    } else {
+      fails InvalidLengths { shortest: low, longest: high } and low == shortest and high == longest
+    }
+  }
 
   // Each result has the required items, agrees with a direct count, and keeps to the limits.
   claim if succeeds {
@@ -217,6 +234,7 @@ pub fn Mix.find(
 // Checking once, before any window is counted, keeps the failure from depending on the items.
 fn Mix.check_costs_fit(self, length: Size) fails CostOverflow {
   claim succeeds == (@cost_ceiling(length) <= Int.max_value())
+  claim if fails CostOverflow { length: named } { named == length }
 
   targets = @targets()
   proof @ceilings_agree(targets, length)

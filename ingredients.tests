@@ -55,7 +55,17 @@ test "a mix that makes no sense is refused" {
   expect Mix<u8>.new([a, Ingredient { symbols: [] }]) fails :no_symbols(1)
   expect Mix<u8>.new([Ingredient { ..a, required: 2 }]) fails :requires_more_than_wanted(0)
   expect Mix<u8>.new([a, Ingredient { symbols: ['b', 'a'] }]) fails :shared_symbol(0, 1)
+}
+
+test "each error says what's wrong" {
+  expect "{MixError.no_symbols(1)}" == "ingredient 1 has no symbols"
+  expect "{MixError.requires_more_than_wanted(2)}"
+    == "ingredient 2 requires more items than it wants"
   expect "{MixError.shared_symbol(0, 1)}" == "ingredients 0 and 1 share a symbol"
+  expect "{CostOverflow { length: 7 }}"
+    == "the costs are too large to add up for a window of length 7"
+  expect "{InvalidLengths { shortest: 3, longest: 2 }}"
+    == "lengths need 1 <= shortest <= longest, but those are 3 and 2"
 }
 
 test "a symbol that's repeated within an ingredient is counted once" {
