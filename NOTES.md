@@ -19,6 +19,7 @@
 5. A result costs what a direct count says, and keeps to the lengths and the cost that I asked for.
 6. A window that qualifies is never passed over for a worse one. Of two that cost the same, the
    better is the one that ends first, and then the shorter.
+7. Every call ends with an answer or an error, and never overflows or panics.
 
 ## Other rules
 - A symbol that's repeated within one ingredient counts as if it were listed once.

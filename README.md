@@ -92,11 +92,10 @@ alone costs more.
   `max_results` better ones. Together with the order, that settles which stretches come back.
 - A mix, a search or a comparison is refused in exactly the cases given above, and its error
   names the true cause.
-- A search always ends.
+- Every call ends, and none overflows or panics, unless it runs out of memory.
 
 All of the proofs are checked for symbols of Text, Str, Int and u8, and for one sample variant and
-one sample record. They cover the calls that return.
+one sample record.
 
-Only tested: the wording of errors, and that a search that's accepted
-never overflows. Indexes and arithmetic are checked at run time, and so is a negative count or cost,
-which panics. Use `Count.of(n)` or `Cost.of(n)` on a number from outside.
+Only tested: the wording of errors. A negative count or cost is checked at run time where you pass
+it in, and panics. Use `Count.of(n)` or `Cost.of(n)` on a number from outside.

@@ -2,7 +2,10 @@
 
 pub module
 
-part counting, proofs/kinds
+must not panic
+must terminate
+
+part counting, proofs/ceilings, proofs/kinds
 
 import ./search
 import ./target { Target }
@@ -61,6 +64,8 @@ pub fn Mix.new(take ingredients: List<Ingredient<T>>, others: Others = Others {}
     fails MixError {
   spec given = old ingredients
 
+  claim never panics
+  claim terminates
   claim if succeeds { result.ingredients == given and result.others == others }
   claim succeeds == every at, ingredient in given {
     not ingredient.symbols.is_empty()
@@ -132,6 +137,8 @@ CostOverflow is Shown {
 
 // Counts all of the items as one window. This can show why a search didn't return that window.
 pub fn Mix.compare(self, items: [T]) -> Comparison<T> fails CostOverflow {
+  claim never panics
+  claim terminates
   claim succeeds == (@cost_ceiling(items.size) <= Int.max_value())
   claim if fails CostOverflow { length } { length == items.size }
   claim if succeeds { @is_comparison_of(items, result) }
@@ -170,6 +177,7 @@ pub fn Mix.find(
   max_cost: Cost = Int.max_value(),
   max_results: Count = Int.max_value(),
 ) -> List<Stretch<T>> fails InvalidLengths | CostOverflow {
+  claim never panics
   claim terminates
   claim succeeds
     == (1 <= shortest <= longest and @cost_ceiling(min(longest, sequence.size)) <= Int.max_value())
@@ -226,8 +234,13 @@ pub fn Mix.find(
   targets = @targets()
   kinds = sequence.map(item => @kind_of(item))
   limits = search.Limits { shortest, longest, max_cost, max_results }
+  proof @ceilings_agree(targets, min(longest, sequence.size))
   spans = search.best_spans(targets, kinds, limits)
   proof @spans_agree(targets, sequence, kinds, limits, spans)
+  prove every span in spans { @cost_ceiling(span.end - span.start) <= Int.max_value() } by {
+    @ceiling_only_grows(span.end - span.start, min(longest, sequence.size))
+  }
+
   spans.map(span => @stretch(sequence, span))
 }
 
@@ -242,6 +255,9 @@ fn Mix.check_costs_fit(self, length: Size) fails CostOverflow {
 }
 
 fn Mix.stretch(self, sequence: [T], span: search.Span) -> Stretch<T> {
+  proved require 0 <= span.start <= span.end <= sequence.size
+  proved require @cost_ceiling(span.end - span.start) <= Int.max_value()
+
   claim result.start == span.start and result.end == span.end and result.cost == span.cost
 
   Comparison { shortages, surpluses, others, others_cost, .. } =
@@ -258,8 +274,11 @@ fn Mix.stretch(self, sequence: [T], span: search.Span) -> Stretch<T> {
 }
 
 fn Mix.comparison(self, items: [T]) -> Comparison<T> {
+  proved require @cost_ceiling(items.size) <= Int.max_value()
+
   claim @is_comparison_of(items, result)
 
+  proof @cost_is_within_ceiling(items)
   (counts, others) = @count_kinds(items)
   var shortages = List<Difference<T>>(), surpluses = List<Difference<T>>()
   for kind, ingredient in @ingredients {
@@ -316,6 +335,9 @@ fn Mix.targets(self) -> List<Target> {
 }
 
 fn Ingredient.difference(self, position: Int, found: Count) -> Difference<T> {
+  proved require @target().exact_shortage_cost(found) + @target().exact_surplus_cost(found)
+    <= Int.max_value()
+
   Difference {
     ingredient: position,
     symbols: @symbols,

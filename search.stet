@@ -3,7 +3,7 @@
 // Only the best window from each start is queued, so memory doesn't grow with the range of lengths.
 // If a chosen window has cut into one by its turn, that start is searched again in the room left.
 
-import ./target { Count, Target, counted_cost, includes_required }
+import ./target { Count, Target, are_kinds, ceiling_fits, counted_cost, includes_required }
 import ./window { Window }
 
 pub data Limits { shortest: Int, longest: Int, max_cost: Int, max_results: Count }
@@ -71,12 +71,16 @@ spec fn is_pending(other: Span, queued: [Span]) -> Bool {
 
 // Returns the best span, then the best that doesn't overlap it, and so on.
 pub fn best_spans(targets: [Target], kinds: [Int], limits: Limits) -> List<Span> {
+  proved require are_kinds(targets, kinds)
+    and ceiling_fits(targets, min(limits.longest, kinds.size))
+
   claim result.size <= limits.max_results
   claim every span in result { qualifies(span, targets, kinds, limits) }
   claim is_ranking(result)
   claim leaves_nothing_better(result, targets, kinds, limits)
 
-  var window = Window.new(targets, kinds), queue = Heap<Span>(), chosen = List<Span>()
+  var window = Window.new(targets, kinds, min(limits.longest, kinds.size))
+  var queue = Heap<Span>(), chosen = List<Span>()
 
   // For each start, the furthest that a span may end.
   var reach = List.filled_by(kinds.size, start => start + min(limits.longest, kinds.size - start))
@@ -134,12 +138,15 @@ pub fn best_spans(targets: [Target], kinds: [Int], limits: Limits) -> List<Span>
 
 // Returns the cheapest span from this start that qualifies, and the shortest of those that tie.
 fn best_from(edit window: Window, start: Int, last_end: Int, limits: Limits) -> Span? {
-  proved require 0 <= start and last_end <= window.kinds.size and last_end - start <= limits.longest
+  proved require 0 <= start
+    and 0 <= last_end <= window.kinds.size
+    and last_end - start <= limits.longest
+  proved require window.longest == min(limits.longest, window.kinds.size)
 
   spec targets = old window.targets
   spec kinds = old window.kinds
 
-  claim window.targets == targets and window.kinds == kinds
+  claim window.targets == targets and window.kinds == kinds and window.longest == old window.longest
   claim if result is some(span) {
     qualifies(span, targets, kinds, limits) and span.start == start and span.end <= last_end
   }

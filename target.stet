@@ -13,12 +13,16 @@ pub data Target {
 }
 
 pub fn Target.cost_of_shortage(self, count: Count) -> Int {
+  proved require @exact_shortage_cost(count) <= Int.max_value()
+
   claim result == @exact_shortage_cost(count)
 
   if count < @wanted { (@wanted - count) * @shortage_cost } else { 0 }
 }
 
 pub fn Target.cost_of_surplus(self, count: Count) -> Int {
+  proved require @exact_surplus_cost(count) <= Int.max_value()
+
   claim result == @exact_surplus_cost(count)
 
   surplus = count - @wanted
@@ -28,7 +32,7 @@ pub fn Target.cost_of_surplus(self, count: Count) -> Int {
 // Whether an Int can hold every target's worst shortage and worst surplus together, in a window of
 // up to this length.
 pub fn costs_fit(targets: [Target], length: Size) -> Bool {
-  claim result == (targets.sum(each => each.cost_ceiling(length)) <= Int.max_value())
+  claim result == ceiling_fits(targets, length)
 
   var room = i128(Int.max_value())
   for at, target in targets {
@@ -58,6 +62,14 @@ pub spec fn Target.cost_ceiling(self, length: Int) -> Int {
   claim result >= 0
 
   @exact_shortage_cost(0) + @exact_surplus_cost(length)
+}
+
+pub spec fn ceiling_fits(targets: [Target], length: Int) -> Bool {
+  targets.sum(each => each.cost_ceiling(length)) <= Int.max_value()
+}
+
+pub spec fn are_kinds(targets: [Target], kinds: [Int]) -> Bool {
+  every kind in kinds { 0 <= kind < targets.size }
 }
 
 pub spec fn counted_shortage_cost(targets: [Target], kinds: [Int]) -> Int {

@@ -1,6 +1,8 @@
 // A window that slides over a sequence, and updates its cost as each item enters or leaves.
 
-import ./target { Target, counted_cost, counted_surplus_cost, includes_required }
+import ./target {
+  Target, are_kinds, ceiling_fits, counted_cost, counted_surplus_cost, includes_required,
+}
 
 // What a window's items add up to.
 data Totals {
@@ -14,12 +16,15 @@ data Totals {
 pub type Window {
   pub readonly targets: [Target],
   pub readonly kinds: [Int],
+  // The window never holds more items than this, so that its cost always fits an Int.
+  pub readonly longest: Size,
   pub readonly start: Int,
   pub readonly end: Int,
   totals: Totals,
   counts: List<Int>,
 }
-  claim 0 <= @start <= @end <= @kinds.size
+  claim are_kinds(@targets, @kinds) and ceiling_fits(@targets, @longest)
+  claim 0 <= @start <= @end <= @kinds.size and @end - @start <= @longest
   claim every kind, count in @counts { count == @kinds[@start..@end].count_of(kind) }
   claim adds_up(@totals, @counts, @targets)
 
@@ -32,8 +37,16 @@ spec fn adds_up(totals: Totals, counts: [Int], targets: [Target]) -> Bool {
 }
 
 // Returns an empty window at the start of the sequence.
-pub fn Window.new(targets: [Target], kinds: [Int]) -> Window {
-  claim result.targets == targets and result.kinds == kinds
+pub fn Window.new(targets: [Target], kinds: [Int], longest: Size) -> Window {
+  proved require are_kinds(targets, kinds) and ceiling_fits(targets, longest)
+
+  claim result.targets == targets and result.kinds == kinds and result.longest == longest
+
+  prove every at in 0..=targets.size {
+    0 <= targets[..at].sum(target => target.exact_shortage_cost(0)) <= Int.max_value()
+  } by {
+    sum_le(targets, target => target.exact_shortage_cost(0), target => target.cost_ceiling(longest))
+  }
 
   totals = Totals {
     shortage_cost: targets.sum(target => target.cost_of_shortage(0)),
@@ -41,12 +54,13 @@ pub fn Window.new(targets: [Target], kinds: [Int]) -> Window {
     unmet: targets.count(target => target.required > 0),
   }
 
-  Window { targets, kinds, start: 0, end: 0, totals, counts: List.filled(targets.size, 0) }
+  Window { targets, kinds, longest, start: 0, end: 0, totals, counts: List.filled(targets.size, 0) }
 }
 
 pub fn Window.cost(self) -> Int {
   claim result == counted_cost(@targets, @kinds[@start..@end])
 
+  proof totals_fit(@targets, @counts, @longest)
   @totals.shortage_cost + @totals.surplus_cost
 }
 
@@ -65,10 +79,10 @@ pub fn Window.has_required(self) -> Bool {
 // Takes one step for each item that enters or leaves. Items leave first, so that on the way the
 // window is never longer than it was or will be. A longer one's cost might not fit an Int.
 pub fn Window.move_to(edit self, start: Int, end: Int) {
-  require 0 <= start <= end <= @kinds.size
+  require 0 <= start <= end <= @kinds.size and end - start <= @longest
 
   claim @start == start and @end == end
-  claim @targets == old @targets and @kinds == old @kinds
+  claim @targets == old @targets and @kinds == old @kinds and @longest == old @longest
 
   while @start < min(start, @end) {
     decreases @end - @start
@@ -101,30 +115,43 @@ pub fn Window.move_to(edit self, start: Int, end: Int) {
 fn Window.drop_first(edit self) {
   require @start < @end
 
-  recount(edit @totals, edit @counts, @targets, @kinds[@start], -1)
+  recount(edit @totals, edit @counts, @targets, @kinds[@start], -1, @longest)
   @start += 1
 }
 
 fn Window.drop_last(edit self) {
   require @start < @end
 
-  recount(edit @totals, edit @counts, @targets, @kinds[@end - 1], -1)
+  recount(edit @totals, edit @counts, @targets, @kinds[@end - 1], -1, @longest)
   @end -= 1
 }
 
 fn Window.add_previous(edit self) {
-  recount(edit @totals, edit @counts, @targets, @kinds[@start - 1], 1)
+  proved require @start > 0 and @end - @start < @longest
+
+  recount(edit @totals, edit @counts, @targets, @kinds[@start - 1], 1, @longest)
   @start -= 1
 }
 
 fn Window.add_next(edit self) {
-  recount(edit @totals, edit @counts, @targets, @kinds[@end], 1)
+  proved require @end < @kinds.size and @end - @start < @longest
+
+  recount(edit @totals, edit @counts, @targets, @kinds[@end], 1, @longest)
   @end += 1
 }
 
 // Changes one kind's count, and that kind's share of the totals.
-fn recount(edit totals: Totals, edit counts: [Int], targets: [Target], kind: Int, change: Int) {
-  proved require adds_up(totals, counts, targets)
+fn recount(
+  edit totals: Totals,
+  edit counts: [Int],
+  targets: [Target],
+  kind: Int,
+  change: Int,
+  longest: Size,
+) {
+  proved require adds_up(totals, counts, targets) and ceiling_fits(targets, longest)
+  proved require every count in counts { 0 <= count <= longest }
+  proved require 0 <= kind < counts.size and 0 <= counts[kind] + change <= longest
 
   claim adds_up(totals, counts, targets)
   claim counts == (old counts).with_item_at(kind, (old counts)[kind] + change)
@@ -133,9 +160,6 @@ fn recount(edit totals: Totals, edit counts: [Int], targets: [Target], kind: Int
   before = counts[kind]
   after = before + change
   counts[kind] = after
-  totals.shortage_cost += target.cost_of_shortage(after) - target.cost_of_shortage(before)
-  totals.surplus_cost += target.cost_of_surplus(after) - target.cost_of_surplus(before)
-  totals.unmet += Int(after < target.required) - Int(before < target.required)
 
   spec all = range_list(0, targets.size)
   spec previous = old counts
@@ -157,4 +181,40 @@ fn recount(edit totals: Totals, edit counts: [Int], targets: [Target], kind: Int
     at => previous[at] < targets[at].required,
     at => counts[at] < targets[at].required,
   )
+  proof totals_fit(targets, previous, longest)
+  proof totals_fit(targets, counts, longest)
+
+  totals.shortage_cost += target.cost_of_shortage(after) - target.cost_of_shortage(before)
+  totals.surplus_cost += target.cost_of_surplus(after) - target.cost_of_surplus(before)
+  totals.unmet += Int(after < target.required) - Int(before < target.required)
+}
+
+// No cost of a window is more than the ceiling for its length.
+proof fn totals_fit(targets: [Target], counts: [Int], longest: Int) {
+  require counts.size == targets.size, ceiling_fits(targets, longest)
+  require every count in counts { 0 <= count <= longest }
+
+  all = range_list(0, targets.size)
+  shortage_cost = all.sum(kind => targets[kind].exact_shortage_cost(counts[kind]))
+  surplus_cost = all.sum(kind => targets[kind].exact_surplus_cost(counts[kind]))
+
+  claim shortage_cost >= 0 and surplus_cost >= 0 and shortage_cost + surplus_cost <= Int.max_value()
+  claim every kind, target in targets {
+    0 <= target.exact_shortage_cost(counts[kind]) <= shortage_cost
+      and 0 <= target.exact_surplus_cost(counts[kind]) <= surplus_cost
+  }
+
+  prove every kind, target in targets {
+    target.exact_shortage_cost(counts[kind]) + target.exact_surplus_cost(counts[kind])
+      <= target.cost_ceiling(longest)
+  }
+
+  sum_le(
+    all,
+    kind => targets[kind].exact_shortage_cost(counts[kind])
+      + targets[kind].exact_surplus_cost(counts[kind]),
+    kind => targets[kind].cost_ceiling(longest),
+  )
+  prove all.sum(kind => targets[kind].cost_ceiling(longest))
+    == targets.sum(each => each.cost_ceiling(longest))
 }

@@ -11,7 +11,7 @@ test "wherever a window has been, it agrees with a direct count" (
   moves: List<(u8, u8)>,
 ) {
   kinds: List<Int> = items.map(kind => Int(kind))
-  var window = Window.new(three_targets, kinds)
+  var window = Window.new(three_targets, kinds, kinds.size)
   for (from, length) in moves {
     start = Int(from) % (kinds.size + 1)
     end = start + Int(length) % (kinds.size - start + 1)
@@ -29,7 +29,7 @@ test "a window doesn't grow on its way, where that would overflow its cost" {
   most = Int.max_value()
   targets = [Target { wanted: 0, required: 0, tolerated: 1, shortage_cost: 0, surplus_cost: most }]
   kinds = List.filled(9, 0)
-  var window = Window.new(targets, kinds)
+  var window = Window.new(targets, kinds, 2)
   for start in [0, 1, 7, 6, 0] {
     window.move_to(start, start + 2)
     expect window.cost() == most
