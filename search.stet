@@ -83,7 +83,8 @@ pub fn best_spans(targets: [Target], kinds: [Int], limits: Limits) -> List<Span>
   var queue = Heap<Span>(), chosen = List<Span>()
 
   // For each start, the furthest that a span may end.
-  var reach = List.filled_by(kinds.size, start => start + min(limits.longest, kinds.size - start))
+  var reach: List<Size> =
+    List.filled_by(kinds.size, start => start + min(limits.longest, kinds.size - start))
 
   for start in 0..kinds.size {
     invariant every other: Span {
@@ -137,10 +138,8 @@ pub fn best_spans(targets: [Target], kinds: [Int], limits: Limits) -> List<Span>
 }
 
 // Returns the cheapest span from this start that qualifies, and the shortest of those that tie.
-fn best_from(edit window: Window, start: Int, last_end: Int, limits: Limits) -> Span? {
-  proved require 0 <= start
-    and 0 <= last_end <= window.kinds.size
-    and last_end - start <= limits.longest
+fn best_from(edit window: Window, start: Int, last_end: Size, limits: Limits) -> Span? {
+  proved require 0 <= start and last_end <= window.kinds.size and last_end - start <= limits.longest
   proved require window.longest == min(limits.longest, window.kinds.size)
 
   spec targets = old window.targets
@@ -201,8 +200,8 @@ fn best_from(edit window: Window, start: Int, last_end: Int, limits: Limits) -> 
 
 // Stops any other span from reaching into this one. An earlier start never reaches further than a
 // later one, so the walk back ends at the first that falls short.
-fn reserve(edit reach: [Int], span: Span) {
-  proved require never_falls(reach) and span.end <= reach.size
+fn reserve(edit reach: [Size], span: Span) {
+  proved require never_falls(reach) and 0 <= span.start and span.end <= reach.size
 
   claim never_falls(reach)
   claim every start, end in reach {

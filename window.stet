@@ -84,36 +84,20 @@ pub fn Window.move_to(edit self, start: Int, end: Int) {
   claim @start == start and @end == end
   claim @targets == old @targets and @kinds == old @kinds and @longest == old @longest
 
-  while @start < min(start, @end) {
-    decreases @end - @start
-
-    @drop_first()
-  }
-
-  while @end > max(end, @start) {
-    decreases @end - @start
-
-    @drop_last()
-  }
+  for _ in @start..min(start, @end) { @drop_first() }
+  for _ in max(end, @start)..@end { @drop_last() }
 
   // An empty window can jump, however far.
   if @start == @end { (@start, @end) = (start, start) }
 
-  while @start > start {
-    decreases @start - start
-
-    @add_previous()
-  }
-
-  while @end < end {
-    decreases end - @end
-
-    @add_next()
-  }
+  for _ in start..@start { @add_previous() }
+  for _ in @end..end { @add_next() }
 }
 
 fn Window.drop_first(edit self) {
   require @start < @end
+
+  claim @start == old @start + 1 and @end == old @end
 
   recount(edit @totals, edit @counts, @targets, @kinds[@start], -1, @longest)
   @start += 1
@@ -122,6 +106,8 @@ fn Window.drop_first(edit self) {
 fn Window.drop_last(edit self) {
   require @start < @end
 
+  claim @start == old @start and @end == old @end - 1
+
   recount(edit @totals, edit @counts, @targets, @kinds[@end - 1], -1, @longest)
   @end -= 1
 }
@@ -129,12 +115,16 @@ fn Window.drop_last(edit self) {
 fn Window.add_previous(edit self) {
   proved require @start > 0 and @end - @start < @longest
 
+  claim @start == old @start - 1 and @end == old @end
+
   recount(edit @totals, edit @counts, @targets, @kinds[@start - 1], 1, @longest)
   @start -= 1
 }
 
 fn Window.add_next(edit self) {
   proved require @end < @kinds.size and @end - @start < @longest
+
+  claim @start == old @start and @end == old @end + 1
 
   recount(edit @totals, edit @counts, @targets, @kinds[@end], 1, @longest)
   @end += 1
