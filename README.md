@@ -97,5 +97,10 @@ alone costs more.
 All of the proofs are checked for symbols of Text, Str, Int and u8, and for one sample variant and
 one sample record.
 
+`stet add` still lists 4 guards and 1 loop as unproved, since it doesn't run those proofs. To have
+the last rule proved for your own type of symbol, write `claim never panics` and `claim terminates`
+in the function that calls the package, as test/importer.sh does. A file with `must not panic` or
+`must terminate` can't call `find`, since Stet checks those lines without the package's claims.
+
 Only tested: the wording of errors. A negative count or cost is checked at run time where you pass
 it in, and panics. Use `Count.of(n)` or `Cost.of(n)` on a number from outside.

@@ -2,9 +2,6 @@
 
 pub module
 
-must not panic
-must terminate
-
 part counting, proofs/ceilings, proofs/kinds
 
 import ./search
@@ -306,10 +303,11 @@ fn Mix.comparison(self, items: [T]) -> Comparison<T> {
 }
 
 // Returns how many items there are of each kind, and of each symbol that belongs to no ingredient.
-fn Mix.count_kinds(self, items: [T]) -> (List<Int>, Map<T, Int>) {
+fn Mix.count_kinds(self, items: [T]) -> (List<Count>, Map<T, Int>) {
+  claim result.0.size == @ingredients.size + 1
   claim @are_counts_of(items, result.0) and @are_others_of(items, result.1)
 
-  var counts = List.filled(@ingredients.size + 1, 0), others = Map<T, Int>()
+  var counts: List<Count> = List.filled(@ingredients.size + 1, 0), others = Map<T, Int>()
   for at, item in items {
     invariant @are_counts_of(items[..at], counts) and @are_others_of(items[..at], others)
 

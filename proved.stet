@@ -1,5 +1,10 @@
 // Laws about more than one call. The package's users can't import this file.
 
+// These cover all that this file imports. In ingredients.stet they'd break an importer's release,
+// which checks the guards of generic code again without the claims that prove them.
+must not panic
+must terminate
+
 import ./ingredients { Cost, Count, Ingredient, Mix, Others }
 
 // Generic code is only proved for the types that it's used with. So these use the whole package,

@@ -3,6 +3,8 @@
 // Only the best window from each start is queued, so memory doesn't grow with the range of lengths.
 // If a chosen window has cut into one by its turn, that start is searched again in the room left.
 
+must not panic
+
 import ./target { Count, Target, are_kinds, ceiling_fits, counted_cost, includes_required }
 import ./window { Window }
 
@@ -70,7 +72,7 @@ spec fn is_pending(other: Span, queued: [Span]) -> Bool {
 }
 
 // Returns the best span, then the best that doesn't overlap it, and so on.
-pub fn best_spans(targets: [Target], kinds: [Int], limits: Limits) -> List<Span> {
+internal fn best_spans(targets: [Target], kinds: [Int], limits: Limits) -> List<Span> {
   proved require are_kinds(targets, kinds)
     and ceiling_fits(targets, min(limits.longest, kinds.size))
 

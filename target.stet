@@ -12,7 +12,7 @@ pub data Target {
   surplus_cost: Cost,
 }
 
-pub fn Target.cost_of_shortage(self, count: Count) -> Int {
+internal fn Target.cost_of_shortage(self, count: Count) -> Int {
   proved require @exact_shortage_cost(count) <= Int.max_value()
 
   claim result == @exact_shortage_cost(count)
@@ -20,7 +20,7 @@ pub fn Target.cost_of_shortage(self, count: Count) -> Int {
   if count < @wanted { (@wanted - count) * @shortage_cost } else { 0 }
 }
 
-pub fn Target.cost_of_surplus(self, count: Count) -> Int {
+internal fn Target.cost_of_surplus(self, count: Count) -> Int {
   proved require @exact_surplus_cost(count) <= Int.max_value()
 
   claim result == @exact_surplus_cost(count)

@@ -37,7 +37,7 @@ spec fn adds_up(totals: Totals, counts: [Int], targets: [Target]) -> Bool {
 }
 
 // Returns an empty window at the start of the sequence.
-pub fn Window.new(targets: [Target], kinds: [Int], longest: Size) -> Window {
+internal fn Window.new(targets: [Target], kinds: [Int], longest: Size) -> Window {
   proved require are_kinds(targets, kinds) and ceiling_fits(targets, longest)
 
   claim result.targets == targets and result.kinds == kinds and result.longest == longest
