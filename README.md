@@ -75,10 +75,22 @@ window that still fits. `longest` may be more than the sequence has.
 `CostOverflow` if all the worst shortages and surpluses for their longest window wouldn't fit in an
 Int together.
 
-A search's time grows roughly with the sequence's size times the number of lengths, and its memory
-with the size alone. A million items at lengths 5 to 20 take under a second and about 100 MB at
-most. With a wide range of lengths, set `max_cost`, since a window stops growing once its surplus
-alone costs more.
+## Speed
+A search's time usually grows with the sequence's size times the number of lengths. A million items
+at lengths 5 to 20 take under a second. So keep `longest` as small as you can: with no limit on it,
+twice the items can take four times as long, and 20,000 can take two seconds.
+
+A low `max_cost` helps only where extra items cost something, since a window stops growing once its
+surplus alone costs more than that. It doesn't help over a run of items that are free, whether by a
+`surplus_cost` of 0 or by a large `tolerated`. Only `longest` limits those windows: a million free
+items take about a second with `longest: 100`.
+
+A window is also searched again each time that a better result cuts into it. With many ingredients
+and costs that keep doing so, a search can take many times longer.
+
+Memory grows with the sequence's size and with the results, each of which has its own lists. A
+million items and three ingredients take up to about 150 MB. With many ingredients, set
+`max_results` or `max_cost`.
 
 ## What's proved
 - Shuffling a window's items changes neither its cost nor whether it has the required items. That
@@ -102,5 +114,6 @@ the last rule proved for your own type of symbol, write `claim never panics` and
 in the function that calls the package, as test/importer.sh does. A file with `must not panic` or
 `must terminate` can't call `find`, since Stet checks those lines without the package's claims.
 
-Only tested: the wording of errors. A negative count or cost is checked at run time where you pass
-it in, and panics. Use `Count.of(n)` or `Cost.of(n)` on a number from outside.
+Only tested: the wording of errors. The times and sizes above are only measured. A negative count or
+cost is checked at run time where you pass it in, and panics. Use `Count.of(n)` or `Cost.of(n)` on a
+number from outside.

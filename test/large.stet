@@ -1,5 +1,5 @@
-// Searches a million items, with short windows and with ones that are too long to recount each
-// time.
+// Searches a million items: with short windows, with ones that are too long to recount each time,
+// and with other items that are free.
 
 import ingredients { Ingredient, Mix, Others }
 import random
@@ -47,5 +47,12 @@ fn main() {
   tiles = List.filled_by(item_count / length, at => (at * length, (at + 1) * length, 0))
   if long.map(each => (each.start, each.end, each.cost)) != tiles {
     fail WrongAnswer { search: "long windows" }
+  }
+
+  // max_cost can't stop these windows from growing, so the README advises a small `longest`. The
+  // noise before a burst is free, but a tie goes to the shorter window.
+  free = bursts(1, Others { surplus_cost: 0 }).find(sequence, 1, 100, max_cost: 0)
+  if free.map(each => (each.start, each.end, each.cost)) != expected {
+    fail WrongAnswer { search: "free others" }
   }
 }
