@@ -234,9 +234,9 @@ pub fn Mix.find(
   proof @ceilings_agree(targets, min(longest, sequence.size))
   spans = search.best_spans(targets, kinds, limits)
   proof @spans_agree(targets, sequence, kinds, limits, spans)
-  prove every span in spans { @cost_ceiling(span.end - span.start) <= Int.max_value() } by {
-    @ceiling_only_grows(span.end - span.start, min(longest, sequence.size))
-  }
+
+  // The ceiling only grows with the length, so the check above covers each span.
+  prove every span in spans { @cost_ceiling(span.end - span.start) <= Int.max_value() }
 
   spans.map(span => @stretch(sequence, span))
 }

@@ -37,7 +37,11 @@ fn make<T: Key + Copy>(calls: Calls<T>) {
   mix = Mix<T>.new(ingredients, others)
   _ = mix.find(sequence, shortest, longest, max_cost, max_results)
   _ = mix.compare(shuffled)
+
+  // Nothing here needs this law, but without the call it wouldn't be proved for T.
   proof shuffling_a_window_keeps_its_cost(mix, sequence, shuffled)
+
+  // Nor would this one. `stet prove --prune` removes a step that has no comment.
   proof shuffling_a_result_keeps_its_cost(mix, calls)
 }
 

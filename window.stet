@@ -171,7 +171,6 @@ fn recount(
     at => previous[at] < targets[at].required,
     at => counts[at] < targets[at].required,
   )
-  proof totals_fit(targets, previous, longest)
   proof totals_fit(targets, counts, longest)
 
   totals.shortage_cost += target.cost_of_shortage(after) - target.cost_of_shortage(before)

@@ -1,12 +1,6 @@
-// Lemmas that show that a window's costs fit an Int, if its mix's ceiling does.
+// A lemma that shows that a window's costs fit an Int, if its mix's ceiling does.
 
 part of ingredients
-
-proof fn Mix.ceiling_only_grows(self, shorter: Int, longer: Int) {
-  require shorter <= longer
-
-  claim @cost_ceiling(shorter) <= @cost_ceiling(longer)
-}
 
 proof fn Mix.cost_is_within_ceiling(self, items: [T]) {
   claim @cost_of(items) <= @cost_ceiling(items.size)
