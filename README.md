@@ -114,6 +114,6 @@ the last rule proved for your own type of symbol, write `claim never panics` and
 in the function that calls the package, as test/importer.sh does. A file with `must not panic` or
 `must terminate` can't call `find`, since Stet checks those lines without the package's claims.
 
-Only tested: the wording of errors. The times and sizes above are only measured. A negative count or
-cost is checked at run time where you pass it in, and panics. Use `Count.of(n)` or `Cost.of(n)` on a
-number from outside.
+A negative count or cost is checked at run time where you pass it in, and panics. Use `Count.of(n)`
+or `Cost.of(n)` on a number from outside. Those two, and the wording of errors, are only tested. The
+times and sizes above are only measured.

@@ -68,6 +68,16 @@ test "each error says what's wrong" {
     == "lengths need 1 <= shortest <= longest, but those are 3 and 2"
 }
 
+test "a count or a cost from outside is accepted from 0 up" {
+  number = each(0, 1, Int.max_value())
+  expect Count.of(number) == number and Cost.of(number) == number
+}
+
+test "a negative count or cost from outside is refused" {
+  number = each(-1, Int.min_value())
+  expect Count.of(number) == none and Cost.of(number) == none
+}
+
 test "a symbol that's repeated within an ingredient is counted once" {
   expect Mix<u8>.new([Ingredient { symbols: ['a', 'a'] }]).compare("a").cost == 0
 }
