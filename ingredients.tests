@@ -163,3 +163,13 @@ test "a search is refused if its longest window's cost might overflow" {
   expect places(fussy.find("xx", 1, 1)) == [(0, 1, most), (1, 2, most)]
   expect fussy.find("xx", 1, 9) fails CostOverflow { length: 2 }
 }
+
+test "results don't grow with the number of interchangeable symbols" {
+  blocked = List.filled_by(5000, at => "10.0.{at / 256}.{at % 256}")
+  mix = Mix<Text>.new([Ingredient { symbols: blocked, wanted: 3, required: 1 }])
+  found = mix.find(events("10.0.0.7 ping ".repeat(20)), 2, 2)
+  expect found.size == 20
+
+  // A result's printed size stands in for its memory.
+  for stretch in found { expect "{stretch}".size < 500 }
+}
