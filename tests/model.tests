@@ -111,6 +111,25 @@ test "a comparison agrees with a direct count, however the items are shuffled" (
   expect search.mix().compare(shuffled) == search.count_directly(search.sequence)
 }
 
+// An answer describes the items. If it also carried the mix's symbols, a search's memory would grow
+// with the results times those symbols.
+test "symbols that never occur leave no trace in an answer" (seed: u64) {
+  var rng = random.new(seed)
+  search = random_search(edit rng)
+
+  // No item is negative.
+  var padded = copy search, unused = -1
+  for edit ingredient in padded.ingredients {
+    for _ in 0..rng.below(20) {
+      ingredient.symbols.insert(rng.below(ingredient.symbols.size + 1), unused)
+      unused -= 1
+    }
+  }
+
+  expect padded.run() == search.run()
+  expect padded.mix().compare(search.sequence) == search.mix().compare(search.sequence)
+}
+
 test "no other choice would have had more stretches at the lowest cost" (seed: u64) {
   var rng = random.new(seed)
   search = Search { ..random_search(edit rng), max_results: Int.max_value() }
