@@ -18,11 +18,12 @@ fn main() {
     Others { tolerated: 1 },
   )
 
+  names = incident.ingredients.map(ingredient => ingredient.symbols[0])
   log: List<Text> = ["login", "retry", "ping", "reset", "retry", "restart", "login"]
   for stretch in incident.find(log, shortest: 3, longest: 8, max_cost: 3) {
     Console.print("{stretch.start}..{stretch.end} costs {stretch.cost}")
-    for lack in stretch.shortages { Console.print("lacks {lack.count} {lack.symbols[0]}") }
-    for extra in stretch.surpluses { Console.print("adds {extra.count} {extra.symbols[0]}") }
+    for lack in stretch.shortages { Console.print("lacks {lack.count} {names[lack.ingredient]}") }
+    for extra in stretch.surpluses { Console.print("adds {extra.count} {names[extra.ingredient]}") }
     for symbol, count in stretch.others { Console.print("adds {count} {symbol}") }
   }
 }
@@ -65,7 +66,7 @@ window that still fits. `longest` may be more than the sequence has.
 |-|-|
 | `start`, `end` | It is `sequence[start..end]` |
 | `cost` | Its whole cost |
-| `shortages`, `surpluses` | A `Difference` for each ingredient that's below or above its wanted count, in the mix's order: the `ingredient`'s position, its `symbols`, the `count` it's off by, and that `cost`. A tolerated surplus is listed too |
+| `shortages`, `surpluses` | A `Difference` for each ingredient that's below or above its wanted count, in the mix's order: the `ingredient`'s position in `mix.ingredients`, the `count` it's off by, and that `cost`. A tolerated surplus is listed too |
 | `others`, `others_cost` | How often each other symbol occurs, and what they cost together |
 
 `mix.compare(items)` gives the same costs and lists for one window of your choice, along with

@@ -73,12 +73,11 @@ pub spec fn Stretch.is_as_good_as(self, start: Int, end: Int, cost: Int) -> Bool
 pub spec fn are_shortages_of<T: Key + Copy>(
   ingredients: [Ingredient<T>],
   items: [T],
-  listed: [Difference<T>],
+  listed: [Difference],
 ) -> Bool {
   is_in_order(listed)
     and (every entry in listed {
       ingredients.get(entry.ingredient) is some(ingredient)
-        and entry.symbols == ingredient.symbols
         and entry.count == ingredient.wanted - ingredient.count_in(items)
         and entry.count > 0
         and entry.cost == ingredient.shortage_cost_in(items)
@@ -92,12 +91,11 @@ pub spec fn are_shortages_of<T: Key + Copy>(
 pub spec fn are_surpluses_of<T: Key + Copy>(
   ingredients: [Ingredient<T>],
   items: [T],
-  listed: [Difference<T>],
+  listed: [Difference],
 ) -> Bool {
   is_in_order(listed)
     and (every entry in listed {
       ingredients.get(entry.ingredient) is some(ingredient)
-        and entry.symbols == ingredient.symbols
         and entry.count == ingredient.count_in(items) - ingredient.wanted
         and entry.count > 0
         and entry.cost == ingredient.surplus_cost_in(items)
@@ -118,6 +116,6 @@ pub spec fn Mix.are_others_of(self, items: [T], listed: Map<T, Int>) -> Bool {
   }
 }
 
-spec fn is_in_order<T: Key + Copy>(listed: [Difference<T>]) -> Bool {
+spec fn is_in_order(listed: [Difference]) -> Bool {
   every at in 1..listed.size { listed[at - 1].ingredient < listed[at].ingredient }
 }

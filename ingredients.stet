@@ -102,10 +102,9 @@ pub fn Mix.new(take ingredients: List<Ingredient<T>>, others: Others = Others {}
 }
 
 // How many items of one ingredient a window lacks or adds.
-pub data Difference<T: Key + Copy> {
-  // The ingredient's position in the mix, and its symbols.
+pub data Difference {
+  // The ingredient's position in the mix's `ingredients`, which has its symbols.
   ingredient: Int,
-  symbols: List<T>,
   // How far the window is from the wanted count. A surplus includes the tolerated items.
   count: Int,
   cost: Int,
@@ -116,8 +115,8 @@ pub data Comparison<T: Key + Copy> {
   // The costs of the shortages, the surpluses and the others, added up.
   cost: Int,
   has_required: Bool,
-  shortages: List<Difference<T>>,
-  surpluses: List<Difference<T>>,
+  shortages: List<Difference>,
+  surpluses: List<Difference>,
   // How often each symbol that belongs to no ingredient occurs.
   others: Map<T, Int>,
   others_cost: Int,
@@ -149,8 +148,8 @@ pub data Stretch<T: Key + Copy> {
   start: Int,
   end: Int,
   cost: Int,
-  shortages: List<Difference<T>>,
-  surpluses: List<Difference<T>>,
+  shortages: List<Difference>,
+  surpluses: List<Difference>,
   others: Map<T, Int>,
   others_cost: Int,
 }
@@ -277,7 +276,7 @@ fn Mix.comparison(self, items: [T]) -> Comparison<T> {
 
   proof @cost_is_within_ceiling(items)
   (counts, others) = @count_kinds(items)
-  var shortages = List<Difference<T>>(), surpluses = List<Difference<T>>()
+  var shortages = List<Difference>(), surpluses = List<Difference>()
   for kind, ingredient in @ingredients {
     invariant are_shortages_of(@ingredients[..kind], items, shortages)
     invariant are_surpluses_of(@ingredients[..kind], items, surpluses)
@@ -332,13 +331,12 @@ fn Mix.targets(self) -> List<Target> {
   @ingredients.map(ingredient => ingredient.target()) + [@others.target()]
 }
 
-fn Ingredient.difference(self, position: Int, found: Count) -> Difference<T> {
+fn Ingredient.difference(self, position: Int, found: Count) -> Difference {
   proved require @target().exact_shortage_cost(found) + @target().exact_surplus_cost(found)
     <= Int.max_value()
 
   Difference {
     ingredient: position,
-    symbols: @symbols,
     count: (found - @wanted).abs(),
     cost: @target().cost_of_shortage(found) + @target().cost_of_surplus(found),
   }

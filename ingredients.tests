@@ -27,15 +27,15 @@ test "each shortage is charged at its own ingredient's cost" {
   comparison = incident().compare(events("retry restart"))
   expect comparison.cost == 7 and comparison.has_required
   expect comparison.shortages == [
-    Difference { ingredient: 0, symbols: ["retry"], count: 2, cost: 2 },
-    Difference { ingredient: 1, symbols: ["timeout", "reset"], count: 1, cost: 5 },
+    Difference { ingredient: 0, count: 2, cost: 2 },
+    Difference { ingredient: 1, count: 1, cost: 5 },
   ]
 }
 
 test "a tolerated surplus is listed, and only the rest is charged" {
   (retries, count, cost) = each((4, 1, 0), (5, 2, 2), (6, 3, 4))
   comparison = incident().compare(events("timeout restart" + " retry".repeat(retries)))
-  expect comparison.surpluses == [Difference { ingredient: 0, symbols: ["retry"], count, cost }]
+  expect comparison.surpluses == [Difference { ingredient: 0, count, cost }]
   expect comparison.cost == cost
 }
 
@@ -116,7 +116,7 @@ test "a search returns the cheapest stretch first, and says what each lacks or a
   log = events("retry ping reset retry restart ping ping retry timeout retry restart retry retry")
   found = incident().find(log, shortest: 3, longest: 7)
   expect places(found) == [(7, 12, 0), (0, 5, 1)]
-  expect found[1].shortages == [Difference { ingredient: 0, symbols: ["retry"], count: 1, cost: 1 }]
+  expect found[1].shortages == [Difference { ingredient: 0, count: 1, cost: 1 }]
   expect found[1].others == Map<Text, Int>.of_pairs([("ping", 1)])
 }
 

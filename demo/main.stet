@@ -9,8 +9,9 @@ const log: List<Text> = [
   "retry", "timeout", "retry", "reset", "retry", "restart",
 ]
 
-fn describe(difference: Difference<Text>) -> Text {
-  "{difference.count} {difference.symbols.join(" or ")}"
+fn describe(mix: Mix<Text>, difference: Difference) -> Text {
+  symbols = mix.ingredients[difference.ingredient].symbols
+  "{difference.count} {symbols.join(" or ")}"
 }
 
 fn main() {
@@ -26,8 +27,8 @@ fn main() {
   for stretch in incident.find(log, shortest: 3, longest: 8, max_cost: 3) {
     events = log[stretch.start..stretch.end].join(" ")
     Console.print("{stretch.start}..{stretch.end} costs {stretch.cost}: {events}")
-    for shortage in stretch.shortages { Console.print("  lacks {describe(shortage)}") }
-    for surplus in stretch.surpluses { Console.print("  adds {describe(surplus)}") }
+    for shortage in stretch.shortages { Console.print("  lacks {describe(incident, shortage)}") }
+    for surplus in stretch.surpluses { Console.print("  adds {describe(incident, surplus)}") }
     for symbol, count in stretch.others { Console.print("  adds {count} {symbol}") }
   }
 }

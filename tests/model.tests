@@ -50,17 +50,16 @@ fn Search.run(self) -> List<Stretch<Int>> {
 }
 
 fn Search.count_directly(self, items: [Int]) -> Comparison<Int> {
-  var shortages = List<Difference<Int>>(), surpluses = List<Difference<Int>>(), has_required = true
+  var shortages = List<Difference>(), surpluses = List<Difference>(), has_required = true
   for ingredient, rule in @ingredients {
-    symbols = rule.symbols
-    found = items.count(item => symbols.has(item))
+    found = items.count(item => rule.symbols.has(item))
     count = (found - rule.wanted).abs()
     if found < rule.required { has_required = false }
     if found < rule.wanted {
-      shortages.push(Difference { ingredient, symbols, count, cost: count * rule.shortage_cost })
+      shortages.push(Difference { ingredient, count, cost: count * rule.shortage_cost })
     } else if found > rule.wanted {
       cost = max(count - rule.tolerated, 0) * rule.surplus_cost
-      surpluses.push(Difference { ingredient, symbols, count, cost })
+      surpluses.push(Difference { ingredient, count, cost })
     }
   }
 

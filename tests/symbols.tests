@@ -17,7 +17,7 @@ test "a variant's cases are symbols, and differ by what they hold" {
   log: List<Event> = [:retry, :exit(0), :message("panic"), :timeout, :exit(1), :retry, :retry]
   found = crash.find(log, shortest: 3, longest: 3)
   expect found.map(each => (each.start, each.end, each.cost)) == [(4, 7, 0), (0, 3, 3)]
-  expect found[1].shortages == [Difference { ingredient: 0, symbols: [:retry], count: 1, cost: 3 }]
+  expect found[1].shortages == [Difference { ingredient: 0, count: 1, cost: 3 }]
   expect found[1].others == Map<Event, Int>.of_pairs([(:exit(0), 1)])
   expect not crash.compare([:exit(2), :message("calm")]).has_required
 }
@@ -34,7 +34,7 @@ test "records are the same symbol only if all of their fields are equal" {
   log = [elsewhere, allowed, denied, elsewhere, denied, denied, allowed]
   found = break_in.find(log, shortest: 5, longest: 5)
   expect found.map(each => (each.start, each.end, each.cost)) == [(1, 6, 1)]
-  expect found[0].surpluses == [Difference { ingredient: 0, symbols: [denied], count: 1, cost: 0 }]
+  expect found[0].surpluses == [Difference { ingredient: 0, count: 1, cost: 0 }]
   expect found[0].others == Map<Request, Int>.of_pairs([(elsewhere, 1)])
 }
 
