@@ -45,6 +45,19 @@ test "other items are listed by symbol, and share one tolerance" {
   expect comparison.others_cost == 6 and comparison.cost == 6
 }
 
+test "the defaults are those that the README gives" {
+  expect Ingredient<u8> { symbols: ['a'] } == Ingredient<u8> {
+    symbols: ['a'],
+    wanted: 1,
+    required: 0,
+    tolerated: 0,
+    shortage_cost: 1,
+    surplus_cost: 1,
+  }
+
+  expect Mix<u8>.new([]).others == Others { tolerated: 0, surplus_cost: 1 }
+}
+
 test "an empty window lacks everything" {
   comparison = incident().compare([])
   expect comparison.cost == 9 and not comparison.has_required

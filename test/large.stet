@@ -1,5 +1,5 @@
 // Searches a million items: with short windows, with ones that are too long to recount each time,
-// and with other items that are free.
+// with other items that are free, and with a result for every item.
 
 import ingredients { Ingredient, Mix, Others }
 import random
@@ -55,4 +55,8 @@ fn main() {
   if free.map(each => (each.start, each.end, each.cost)) != expected {
     fail WrongAnswer { search: "free others" }
   }
+
+  // Without max_cost and max_results, nothing is cut off.
+  singles = Mix<u8>.new([Ingredient { symbols: ['a'] }]).find(sequence, 1, 1)
+  if singles.size != item_count { fail WrongAnswer { search: "single items" } }
 }
