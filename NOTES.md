@@ -9,6 +9,10 @@
   then be counted in either, so no direct count would say what a stretch lacks.
 - **Does "required" mean one item, or the whole wanted count?** The caller says how many, from none
   up to the wanted count.
+- **Does a search have to be fast with no limit on `longest`?** Not here: the spec slides windows
+  across a range of lengths, so the time can grow with that range. If a wanted item is absent,
+  40,000 items take 12 seconds. The alternative is a different search, which jumps between the
+  places where a shortage is filled.
 
 ## Rules that must always hold
 1. Shuffling the items inside a window never changes its cost.
@@ -20,6 +24,7 @@
 6. A window that qualifies is never passed over for a worse one. Of two that cost the same, the
    better is the one that ends first, and then the shorter.
 7. Every call ends with an answer or an error, and never overflows or panics.
+8. A result is no larger for an ingredient's having more symbols.
 
 ## Other rules
 - A symbol that's repeated within one ingredient counts as if it were listed once.

@@ -79,7 +79,8 @@ Int together.
 ## Speed
 A search's time usually grows with the sequence's size times the number of lengths. A million items
 at lengths 5 to 20 take under a second. So keep `longest` as small as you can: with no limit on it,
-twice the items can take four times as long, and 20,000 can take two seconds.
+twice the items can take four times as long, so 20,000 can take seconds and a million can take
+hours. That happens where a wanted item is rare or absent, as each window grows to look for it.
 
 A low `max_cost` helps only where extra items cost something, since a window stops growing once its
 surplus alone costs more than that. It doesn't help over a run of items that are free, whether by a
@@ -90,8 +91,11 @@ A window is also searched again each time that a better result cuts into it. Wit
 and costs that keep doing so, a search can take many times longer.
 
 Memory grows with the sequence's size and with the results, each of which has its own lists. A
-million items and three ingredients take up to about 150 MB. With many ingredients, set
-`max_results` or `max_cost`.
+million items and three ingredients take about 100 MB at lengths 5 to 20, and about 300 MB if every
+item is a result. A long list of interchangeable symbols adds nothing to a result.
+
+Each result also takes time for every ingredient, and memory for each one that it lacks or adds.
+With 1,000 ingredients, 12,000 results can take 400 MB, so set `max_results` or `max_cost`.
 
 ## What's proved
 - Shuffling a window's items changes neither its cost nor whether it has the required items. That
@@ -112,9 +116,10 @@ one sample record.
 
 `stet add` still lists 4 guards and 1 loop as unproved, since it doesn't run those proofs. To have
 the last rule proved for your own type of symbol, write `claim never panics` and `claim terminates`
-in the function that calls the package, as test/importer.sh does. A file with `must not panic` or
-`must terminate` can't call `find`, since Stet checks those lines without the package's claims.
+in the function that calls the package, as test/importer.sh does. A file with `must not panic` can't
+call `find` or `compare`, and one with `must terminate` can't call `find`, since Stet checks those
+lines without the package's claims. `must only panic explicitly` works.
 
 A negative count or cost is checked at run time where you pass it in, and panics. Use `Count.of(n)`
-or `Cost.of(n)` on a number from outside. Those two, and the wording of errors, are only tested. The
-times and sizes above are only measured.
+or `Cost.of(n)` on a number from outside. Those two, the defaults and the wording of errors are only
+tested. The times and sizes above are only measured.
