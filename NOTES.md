@@ -24,7 +24,7 @@
 6. A window that qualifies is never passed over for a worse one. Of two that cost the same, the
    better is the one that ends first, and then the shorter.
 7. Every call ends with an answer or an error, and never overflows or panics.
-8. A result is no larger for an ingredient's having more symbols.
+8. Symbols that never occur in the sequence leave no trace in a result.
 
 ## Other rules
 - A symbol that's repeated within one ingredient counts as if it were listed once.
