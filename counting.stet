@@ -48,6 +48,24 @@ pub spec fn Mix.is_comparison_of(self, items: [T], comparison: Comparison<T>) ->
     and comparison.others_cost == @others_cost_in(items)
 }
 
+pub spec fn Mix.is_timed_comparison_of(
+  self,
+  items: [T],
+  times: [Int],
+  timing: Timing,
+  comparison: TimedComparison<T>,
+) -> Bool {
+  comparison.duration == duration_of(times)
+    and comparison.is_within_max_duration == (duration_of(times) <= timing.max_duration)
+    and comparison.time_cost == timing.cost_of(duration_of(times))
+    and comparison.cost == @cost_of(items) + comparison.time_cost
+    and comparison.has_required == @has_required_in(items)
+    and are_shortages_of(@ingredients, items, comparison.shortages)
+    and are_surpluses_of(@ingredients, items, comparison.surpluses)
+    and @are_others_of(items, comparison.others)
+    and comparison.others_cost == @others_cost_in(items)
+}
+
 pub spec fn Mix.is_stretch_of(self, sequence: [T], stretch: Stretch<T>) -> Bool {
   if not 0 <= stretch.start < stretch.end <= sequence.size { return false }
 

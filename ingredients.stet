@@ -2,10 +2,11 @@
 
 pub module
 
-part counting, proofs/ceilings, proofs/kinds
+part counting, timed, proofs/ceilings, proofs/kinds
 
 import ./search
 import ./target { Target }
+import ./timeline { Timeline, are_valid_times, duration_of, first_falls_at, never_falls }
 
 // Both are whole numbers from 0 up. `Count.of(n)` and `Cost.of(n)` check a number from outside.
 pub type Count = target.Count
@@ -241,13 +242,13 @@ pub fn Mix.find(
 }
 
 // Checking once, before any window is counted, keeps the failure from depending on the items.
-fn Mix.check_costs_fit(self, length: Size) fails CostOverflow {
-  claim succeeds == (@cost_ceiling(length) <= Int.max_value())
+fn Mix.check_costs_fit(self, length: Size, time_cost: Cost = 0) fails CostOverflow {
+  claim succeeds == (@cost_ceiling(length) + time_cost <= Int.max_value())
   claim if fails CostOverflow { length: named } { named == length }
 
   targets = @targets()
   proof @ceilings_agree(targets, length)
-  if not target.costs_fit(targets, length) { fail CostOverflow { length } }
+  if not target.costs_fit(targets, length, time_cost) { fail CostOverflow { length } }
 }
 
 fn Mix.stretch(self, sequence: [T], span: search.Span) -> Stretch<T> {

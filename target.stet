@@ -30,14 +30,14 @@ internal fn Target.cost_of_surplus(self, count: Count) -> Int {
 }
 
 // Whether an Int can hold every target's worst shortage and worst surplus together, in a window of
-// up to this length.
-pub fn costs_fit(targets: [Target], length: Size) -> Bool {
-  claim result == ceiling_fits(targets, length)
+// up to this length, and this time cost as well.
+pub fn costs_fit(targets: [Target], length: Size, time_cost: Cost) -> Bool {
+  claim result == (total_ceiling(targets, length) + time_cost <= Int.max_value())
 
-  var room = i128(Int.max_value())
+  var room = i128(Int.max_value()) - time_cost
   for at, target in targets {
     invariant room >= 0
-      and room == Int.max_value() - targets[..at].sum(each => each.cost_ceiling(length))
+      and room == Int.max_value() - time_cost - targets[..at].sum(each => each.cost_ceiling(length))
 
     room -= i128(target.wanted) * target.shortage_cost
     charged = i128(length) - target.wanted - target.tolerated
@@ -64,8 +64,12 @@ pub spec fn Target.cost_ceiling(self, length: Int) -> Int {
   @exact_shortage_cost(0) + @exact_surplus_cost(length)
 }
 
+pub spec fn total_ceiling(targets: [Target], length: Int) -> Int {
+  targets.sum(each => each.cost_ceiling(length))
+}
+
 pub spec fn ceiling_fits(targets: [Target], length: Int) -> Bool {
-  targets.sum(each => each.cost_ceiling(length)) <= Int.max_value()
+  total_ceiling(targets, length) <= Int.max_value()
 }
 
 pub spec fn are_kinds(targets: [Target], kinds: [Int]) -> Bool {

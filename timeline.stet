@@ -1,0 +1,104 @@
+// When each item happened, and what a window is charged for the time that it lasts.
+
+import ./target { Cost, Count }
+
+// How long a window may last, and what that costs. Durations are in the unit of the items' times.
+pub data Timing {
+  // A window that lasts longer than this is never a result, however little it costs.
+  max_duration: Count,
+  // A window can last this long at no cost.
+  tolerated: Count = 0,
+  // The cost of each unit of time beyond the tolerated ones.
+  rate: Cost = 0,
+}
+
+// There has to be one time for each item. These are how many there were.
+pub data TimeCountMismatch { items: Int, times: Int }
+
+TimeCountMismatch is Shown {
+  fn text(self) -> Text {
+    "each item needs one time, but there are {@items} items and {@times} times"
+  }
+}
+
+// The first position, from 0, whose time is less than the one before it.
+pub data FallingTime { position: Int }
+
+FallingTime is Shown {
+  fn text(self) -> Text {
+    "the time at position {@position} is less than the one before it"
+  }
+}
+
+// The last time minus the first is more than an Int holds.
+pub data DurationOverflow {}
+
+DurationOverflow is Shown {
+  fn text(self) -> Text { "the first and last times are too far apart to subtract" }
+}
+
+// Times that have been checked, so that every window's duration is an Int from 0 up.
+pub type Timeline { pub readonly times: [Int], pub readonly timing: Timing }
+  claim never_falls(@times) and duration_of(@times) <= Int.max_value()
+
+pub fn Timeline.new(times: [Int], item_count: Size, timing: Timing) -> Timeline
+    fails TimeCountMismatch | FallingTime | DurationOverflow {
+  claim succeeds == are_valid_times(times, item_count)
+  claim if succeeds { result.times == times and result.timing == timing }
+
+  if times.size != item_count {
+    fail TimeCountMismatch { items: item_count, times: times.size }
+  }
+
+  for position in 1..times.size {
+    if times[position] < times[position - 1] { fail FallingTime { position } }
+  }
+
+  if times is [first, .., last] and last.checked_sub(first) is none { fail DurationOverflow {} }
+  Timeline { times, timing }
+}
+
+// How long the items in start..end last.
+internal fn Timeline.duration(self, start: Int, end: Int) -> Count {
+  proved require 0 <= start <= end <= @times.size
+
+  claim result == duration_of(@times[start..end])
+
+  if start == end { 0 } else { @times[end - 1] - @times[start] }
+}
+
+// Returns none if the cost doesn't fit an Int.
+internal fn Timing.checked_cost(self, duration: Count) -> Cost? {
+  claim if result is some(cost) {
+    cost == @cost_of(duration)
+  } else {
+    @cost_of(duration) > Int.max_value()
+  }
+
+  if duration <= @tolerated { return 0 }
+  try (duration - @tolerated).checked_mul(@rate)
+}
+
+// The claims define durations and time costs by these, which use none of the code above.
+
+pub spec fn duration_of(times: [Int]) -> Int {
+  if times.is_empty() { 0 } else { times[times.size - 1] - times[0] }
+}
+
+pub spec fn Timing.cost_of(self, duration: Int) -> Int { max(duration - @tolerated, 0) * @rate }
+
+pub spec fn never_falls(numbers: [Int]) -> Bool {
+  every later in 0..numbers.size {
+    every earlier in 0..later { numbers[earlier] <= numbers[later] }
+  }
+}
+
+pub spec fn first_falls_at(times: [Int], position: Int) -> Bool {
+  0 < position < times.size
+    and times[position] < times[position - 1]
+    and never_falls(times[..position])
+}
+
+pub spec fn are_valid_times(times: [Int], item_count: Int) -> Bool {
+  times.size == item_count and never_falls(times) and duration_of(times) <= Int.max_value()
+}
