@@ -78,10 +78,39 @@ pub spec fn Mix.is_stretch_of(self, sequence: [T], stretch: Stretch<T>) -> Bool 
     and stretch.others_cost == @others_cost_in(items)
 }
 
+pub spec fn Mix.is_timed_stretch_of(
+  self,
+  sequence: [T],
+  times: [Int],
+  timing: Timing,
+  stretch: TimedStretch<T>,
+) -> Bool {
+  if not 0 <= stretch.start < stretch.end <= sequence.size or times.size != sequence.size {
+    return false
+  }
+
+  items = sequence[stretch.start..stretch.end]
+  @has_required_in(items)
+    and stretch.duration == times[stretch.end - 1] - times[stretch.start]
+    and stretch.time_cost == timing.cost_of(stretch.duration)
+    and stretch.cost == @cost_of(items) + stretch.time_cost
+    and are_shortages_of(@ingredients, items, stretch.shortages)
+    and are_surpluses_of(@ingredients, items, stretch.surpluses)
+    and @are_others_of(items, stretch.others)
+    and stretch.others_cost == @others_cost_in(items)
+}
+
 // Compares a result with a window that has this cost. The cheaper one is better, then the one that
 // ends first, and then the shorter one. So two windows are only as good as each other if they're
 // the same.
 pub spec fn Stretch.is_as_good_as(self, start: Int, end: Int, cost: Int) -> Bool {
+  @cost < cost
+    or (@cost == cost and @end < end)
+    or (@cost == cost and @end == end and @end - @start <= end - start)
+}
+
+// The same order. A duration never breaks a tie.
+pub spec fn TimedStretch.is_as_good_as(self, start: Int, end: Int, cost: Int) -> Bool {
   @cost < cost
     or (@cost == cost and @end < end)
     or (@cost == cost and @end == end and @end - @start <= end - start)

@@ -5,11 +5,18 @@
 
 must not panic
 
-import ./target { Count, Target, are_kinds, ceiling_fits, counted_cost, includes_required }
+import ./target { Count, Target, are_kinds, counted_cost, includes_required, total_ceiling }
+import ./timeline { Timeline, duration_of, never_falls }
 import ./window { Window }
 
-pub data Limits { shortest: Int, longest: Int, max_cost: Int, max_results: Count }
-  where 1 <= shortest <= longest
+pub data Limits {
+  shortest: Int,
+  longest: Int,
+  max_cost: Int,
+  max_results: Count,
+  // Without one, a span can last any time at no cost.
+  timeline: Timeline? = none,
+} where 1 <= shortest <= longest
 
 pub data Span { start: Int, end: Int, cost: Int }
 
@@ -20,12 +27,35 @@ fn is_better(a: Span, b: Span) -> Bool {
   a.start > b.start
 }
 
+spec fn Limits.time_cost_of(self, start: Int, end: Int) -> Int {
+  require 0 <= start <= end, @is_in_time(start, end)
+
+  timeline = @timeline else return 0
+  timeline.timing.cost_of(duration_of(timeline.times[start..end]))
+}
+
+spec fn Limits.is_in_time(self, start: Int, end: Int) -> Bool {
+  timeline = @timeline else return true
+  timeline.allows(start, end)
+}
+
+// Any times are those of a sequence of this size, and no span's whole cost can overflow.
+pub spec fn Limits.suit(self, targets: [Target], size: Int) -> Bool {
+  ceiling = total_ceiling(targets, min(@longest, size))
+  timeline = @timeline else return ceiling <= Int.max_value()
+  timeline.times.size == size
+    and ceiling + timeline.timing.cost_ceiling(timeline.times) <= Int.max_value()
+}
+
 // Whether a span could be a result, and has the cost that a direct count gives.
 pub spec fn qualifies(span: Span, targets: [Target], kinds: [Int], limits: Limits) -> Bool {
   0 <= span.start < span.end <= kinds.size
     and limits.shortest <= span.end - span.start <= limits.longest
+    and limits.is_in_time(span.start, span.end)
     and includes_required(targets, kinds[span.start..span.end])
-    and span.cost == counted_cost(targets, kinds[span.start..span.end])
+    and span.cost
+      == counted_cost(targets, kinds[span.start..span.end])
+        + limits.time_cost_of(span.start, span.end)
     and span.cost <= limits.max_cost
 }
 
@@ -73,8 +103,7 @@ spec fn is_pending(other: Span, queued: [Span]) -> Bool {
 
 // Returns the best span, then the best that doesn't overlap it, and so on.
 internal fn best_spans(targets: [Target], kinds: [Int], limits: Limits) -> List<Span> {
-  proved require are_kinds(targets, kinds)
-    and ceiling_fits(targets, min(limits.longest, kinds.size))
+  proved require are_kinds(targets, kinds) and limits.suit(targets, kinds.size)
 
   claim result.size <= limits.max_results
   claim every span in result { qualifies(span, targets, kinds, limits) }
@@ -85,8 +114,7 @@ internal fn best_spans(targets: [Target], kinds: [Int], limits: Limits) -> List<
   var queue = Heap<Span>(), chosen = List<Span>()
 
   // For each start, the furthest that a span may end.
-  var reach: List<Size> =
-    List.filled_by(kinds.size, start => start + min(limits.longest, kinds.size - start))
+  var reach: List<Size> = List.filled_by(kinds.size, start => limits.last_end(start, kinds.size))
 
   for start in 0..kinds.size {
     invariant every other: Span {
@@ -139,10 +167,22 @@ internal fn best_spans(targets: [Target], kinds: [Int], limits: Limits) -> List<
   chosen
 }
 
+// The furthest that a span from this start may end, in a sequence of this size.
+fn Limits.last_end(self, start: Int, size: Size) -> Size {
+  by_length = start + min(@longest, size - start)
+  if @timeline is some(timeline) { min(by_length, timeline.last_end(start)) } else { by_length }
+}
+
+fn Limits.time_cost(self, start: Int, end: Int) -> Int {
+  if @timeline is some(timeline) { timeline.cost(start, end) } else { 0 }
+}
+
 // Returns the cheapest span from this start that qualifies, and the shortest of those that tie.
 fn best_from(edit window: Window, start: Int, last_end: Size, limits: Limits) -> Span? {
   proved require 0 <= start and last_end <= window.kinds.size and last_end - start <= limits.longest
   proved require window.longest == min(limits.longest, window.kinds.size)
+  proved require limits.suit(window.targets, window.kinds.size)
+  proved require every end in start + 1..=last_end { limits.is_in_time(start, end) }
 
   spec targets = old window.targets
   spec kinds = old window.kinds
@@ -179,11 +219,12 @@ fn best_from(edit window: Window, start: Int, last_end: Size, limits: Limits) ->
     }
 
     window.move_to(start, end)
+    time_cost = limits.time_cost(start, end)
 
-    // A surplus only grows with the window, so no longer one could be within the budget.
-    if window.surplus_cost() > budget {
+    // These two only grow with the window, so no longer one could be within the budget.
+    if window.surplus_cost() + time_cost > budget {
       prove every further in end..last_end + 1 {
-        counted_cost(targets, kinds[start..further]) > budget
+        counted_cost(targets, kinds[start..further]) + limits.time_cost_of(start, further) > budget
       } by {
         target.surplus_only_grows(targets, kinds, start, end, further)
       }
@@ -191,9 +232,10 @@ fn best_from(edit window: Window, start: Int, last_end: Size, limits: Limits) ->
       break
     }
 
-    if window.has_required() and window.cost() <= budget {
-      best = Span { start, end, cost: window.cost() }
-      budget = window.cost() - 1
+    cost = window.cost() + time_cost
+    if window.has_required() and cost <= budget {
+      best = Span { start, end, cost }
+      budget = cost - 1
     }
   }
 
@@ -213,11 +255,5 @@ fn reserve(edit reach: [Size], span: Span) {
   for start in reverse 0..span.end {
     if reach[start] <= span.start { break }
     reach[start] = span.start
-  }
-}
-
-spec fn never_falls(reach: [Int]) -> Bool {
-  every later in 0..reach.size {
-    every earlier in 0..later { reach[earlier] <= reach[later] }
   }
 }

@@ -66,3 +66,142 @@ pub fn Mix.compare_timed(self, items: [T], times: [Int], timing: Timing) -> Time
     is_within_max_duration: duration <= timing.max_duration,
   }
 }
+
+// A window that a timed search found, which is sequence[start..end]. The rest is as in a
+// TimedComparison.
+pub data TimedStretch<T: Key + Copy> {
+  start: Int,
+  end: Int,
+  cost: Int,
+  shortages: List<Difference>,
+  surpluses: List<Difference>,
+  others: Map<T, Int>,
+  others_cost: Int,
+  duration: Int,
+  time_cost: Int,
+}
+
+// Searches as `find` does, where times[i] is the time of sequence[i]. Only the windows that keep to
+// timing.max_duration are considered, and each one's cost includes its time cost.
+pub fn Mix.find_timed(
+  self,
+  sequence: [T],
+  times: [Int],
+  timing: Timing,
+  shortest: Int = 1,
+  longest: Int = Int.max_value(),
+  max_cost: Cost = Int.max_value(),
+  max_results: Count = Int.max_value(),
+) -> List<TimedStretch<T>>
+    fails InvalidLengths | TimeCountMismatch | FallingTime | DurationOverflow | CostOverflow {
+  claim never panics
+  claim terminates
+  claim succeeds
+    == (1 <= shortest <= longest
+      and are_valid_times(times, sequence.size)
+      and @cost_ceiling(min(longest, sequence.size)) + timing.cost_ceiling(times)
+        <= Int.max_value())
+
+  // The error is the first that applies, and has the numbers that caused it.
+  claim if fails {
+    if not 1 <= shortest <= longest {
+      fails InvalidLengths { shortest: low, longest: high } and low == shortest and high == longest
+    } else if times.size != sequence.size {
+      fails TimeCountMismatch { items: item_count, times: time_count }
+        and item_count == sequence.size
+        and time_count == times.size
+    } else if not never_falls(times) {
+      fails FallingTime { position } and first_falls_at(times, position)
+    } else if duration_of(times) > Int.max_value() {
+      fails DurationOverflow
+    } else {
+      fails CostOverflow { length } and length == min(longest, sequence.size)
+    }
+  }
+
+  // Each result has the required items, agrees with a direct count, and keeps to the limits.
+  claim if succeeds {
+    result.size <= max_results and every stretch in result {
+      @is_timed_stretch_of(sequence, times, timing, stretch)
+        and shortest <= stretch.end - stretch.start <= longest
+        and stretch.duration <= timing.max_duration
+        and stretch.cost <= max_cost
+    }
+  }
+
+  // No two items of a result are further apart in time than the caller allowed.
+  claim if succeeds {
+    every stretch in result {
+      every one in stretch.start..stretch.end {
+        every other in stretch.start..stretch.end {
+          times[one] - times[other] <= timing.max_duration
+        }
+      }
+    }
+  }
+
+  // Results never overlap, and the best come first.
+  claim if succeeds {
+    every at, later in result {
+      every earlier in result[..at] {
+        (earlier.end <= later.start or later.end <= earlier.start)
+          and earlier.is_as_good_as(later.start, later.end, later.cost)
+      }
+    }
+  }
+
+  // A window that qualifies only gives way to better results, so never to one that lasts too long.
+  claim if succeeds {
+    every start in 0..sequence.size {
+      every end in start + shortest..=min(start + longest, sequence.size) {
+        duration = duration_of(times[start..end])
+        cost = @cost_of(sequence[start..end]) + timing.cost_of(duration)
+        if @has_required_in(sequence[start..end])
+            and duration <= timing.max_duration
+            and cost <= max_cost {
+          (any stretch in result {
+            stretch.start < end and start < stretch.end and stretch.is_as_good_as(start, end, cost)
+          })
+            or (result.size == max_results
+              and every stretch in result { stretch.is_as_good_as(start, end, cost) })
+        }
+      }
+    }
+  }
+
+  if not 1 <= shortest <= longest { fail InvalidLengths { shortest, longest } }
+  timeline = Timeline.new(times, sequence.size, timing)
+
+  length = min(longest, sequence.size)
+  duration = min(timing.max_duration, timeline.duration(0, sequence.size))
+  worst_time_cost = timing.checked_cost(duration) else fail CostOverflow { length }
+  @check_costs_fit(length, worst_time_cost)
+
+  targets = @targets()
+  kinds = sequence.map(item => @kind_of(item))
+  limits = search.Limits { shortest, longest, max_cost, max_results, timeline }
+  spans = search.best_spans(targets, kinds, limits)
+  spans.map(span => @timed_stretch(sequence, timeline, span))
+}
+
+fn Mix.timed_stretch(
+  self,
+  sequence: [T],
+  timeline: Timeline,
+  span: search.Span,
+) -> TimedStretch<T> {
+  from self, sequence
+
+  Stretch { start, end, cost, shortages, surpluses, others, others_cost } = @stretch(sequence, span)
+  TimedStretch {
+    start,
+    end,
+    cost,
+    shortages,
+    surpluses,
+    others,
+    others_cost,
+    duration: timeline.duration(start, end),
+    time_cost: timeline.cost(start, end),
+  }
+}

@@ -67,6 +67,26 @@ internal fn Timeline.duration(self, start: Int, end: Int) -> Count {
   if start == end { 0 } else { @times[end - 1] - @times[start] }
 }
 
+// The time cost of the items in start..end.
+internal fn Timeline.cost(self, start: Int, end: Int) -> Int {
+  proved require @allows(start, end) and @timing.cost_ceiling(@times) <= Int.max_value()
+
+  claim result == @timing.cost_of(duration_of(@times[start..end]))
+  claim result <= @timing.cost_ceiling(@times)
+
+  max(@duration(start, end) - @timing.tolerated, 0) * @timing.rate
+}
+
+// The furthest that a window from this start may end without lasting too long.
+internal fn Timeline.last_end(self, start: Int) -> Size {
+  proved require 0 <= start < @times.size
+
+  claim start < result <= @times.size
+  claim every end in start..=@times.size { (end <= result) == @allows(start, end) }
+
+  start + @times[start..].partition_point(time => time - @times[start] <= @timing.max_duration)
+}
+
 // Returns none if the cost doesn't fit an Int.
 internal fn Timing.checked_cost(self, duration: Count) -> Cost? {
   claim if result is some(cost) {
@@ -86,6 +106,15 @@ pub spec fn duration_of(times: [Int]) -> Int {
 }
 
 pub spec fn Timing.cost_of(self, duration: Int) -> Int { max(duration - @tolerated, 0) * @rate }
+
+// The worst time cost that a search of these times has to allow for.
+pub spec fn Timing.cost_ceiling(self, times: [Int]) -> Int {
+  @cost_of(min(@max_duration, duration_of(times)))
+}
+
+pub spec fn Timeline.allows(self, start: Int, end: Int) -> Bool {
+  0 <= start <= end <= @times.size and duration_of(@times[start..end]) <= @timing.max_duration
+}
 
 pub spec fn never_falls(numbers: [Int]) -> Bool {
   every later in 0..numbers.size {

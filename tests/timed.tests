@@ -1,8 +1,8 @@
 // Examples of the timed calls, made from outside the package.
 
 import ingredients {
-  CostOverflow, Difference, DurationOverflow, FallingTime, Ingredient, Mix, Others,
-  TimeCountMismatch, TimedComparison, Timing,
+  CostOverflow, Difference, DurationOverflow, FallingTime, Ingredient, InvalidLengths, Mix, Others,
+  TimeCountMismatch, TimedComparison, TimedStretch, Timing,
 }
 
 const most = Int.max_value()
@@ -78,4 +78,100 @@ test "each error about times says what's wrong" {
     == "each item needs one time, but there are 3 items and 2 times"
   expect "{FallingTime { position: 2 }}" == "the time at position 2 is less than the one before it"
   expect "{DurationOverflow {}}" == "the first and last times are too far apart to subtract"
+}
+
+fn places(found: [TimedStretch<u8>]) -> List<(Int, Int, Int)> {
+  found.map(stretch => (stretch.start, stretch.end, stretch.cost))
+}
+
+const one_r = Difference { ingredient: 0, count: 1, cost: 3 }
+
+test "a window may last exactly the greatest duration, and no longer" {
+  times = each([0, 10, 30], [-100, -90, -70])
+  whole = incident().find_timed("rrx", times, within_30)
+  expect places(whole) == [(0, 3, 0)] and whole[0].duration == 30
+
+  cut = incident().find_timed("rrx", times, Timing { max_duration: 29 })
+  expect places(cut) == [(1, 3, 3)] and cut[0].duration == 20 and cut[0].shortages == [one_r]
+}
+
+test "a window that lasts too long doesn't crowd out one that qualifies" {
+  found = incident().find_timed("rrxr", [0, 1000, 1001, 1002], within_30)
+  expect places(found) == [(1, 4, 0)] and found[0].duration == 2
+  expect incident().find("rrxr", 1, 4).map(each => (each.start, each.end)) == [(0, 3)]
+}
+
+test "the time cost counts in the ranking, and against max_cost" {
+  (mix, times) = (incident(), [0, 10, 20, 100, 101, 102])
+  expect places(mix.find_timed("rrxrxr", times, within_30)) == [(0, 3, 0), (3, 6, 0)]
+
+  timing = Timing { max_duration: 30, tolerated: 18, rate: 1 }
+  found = mix.find_timed("rrxrxr", times, timing)
+  expect places(found) == [(3, 6, 0), (0, 3, 2)] and found[1].time_cost == 2
+  expect places(mix.find_timed("rrxrxr", times, timing, max_cost: 1)) == [(3, 6, 0)]
+  expect places(mix.find_timed("rrxrxr", times, timing, max_results: 1)) == [(3, 6, 0)]
+}
+
+test "a tight window that lacks an item can beat a slow one that has them all" {
+  timing = Timing { max_duration: 30, tolerated: 5, rate: 1 }
+  tight = incident().find_timed("rrx", [0, 8, 10], timing)
+  expect places(tight) == [(1, 3, 3)] and tight[0].shortages == [one_r]
+  expect (tight[0].duration, tight[0].time_cost) == (2, 0)
+
+  slow = incident().find_timed("rrx", [0, 8, 10], timing, shortest: 3)
+  expect places(slow) == [(0, 3, 5)]
+  expect (slow[0].duration, slow[0].time_cost) == (10, 5)
+}
+
+test "a window may begin or end among items that share a time" {
+  (times, instant) = ([7; 7], Timing { max_duration: 0 })
+  found = incident().find_timed("rprxxrr", times, instant)
+  expect places(found) == [(0, 4, 0), (4, 7, 0)]
+  expect found[0].others == Map<u8, Int>.of_pairs([('p', 1)])
+  expect places(incident().find_timed("rprxxrr", times, instant, longest: 3))
+    == [(4, 7, 0), (2, 4, 3)]
+}
+
+test "a search of too few items finds nothing" {
+  expect incident().find_timed("", [], Timing { max_duration: most, rate: most }).is_empty()
+  expect incident().find_timed("rx", [0, 1], within_30, shortest: each(3, most)).is_empty()
+}
+
+test "a search reports the first fault in its arguments" {
+  mix = incident()
+  costly = Timing { max_duration: 30, rate: most }
+  expect mix.find_timed("rrx", [5, 4], costly, 3, 2) fails InvalidLengths {
+    shortest: 3,
+    longest: 2,
+  }
+
+  expect mix.find_timed("rrx", [5, 4], costly, shortest: 0) fails InvalidLengths { shortest: 0, .. }
+  expect mix.find_timed("rrx", [5, 4], costly, longest: 0) fails InvalidLengths { longest: 0, .. }
+
+  timing = each(within_30, costly)
+  expect mix.find_timed("rrx", [5, 4], timing) fails TimeCountMismatch { items: 3, times: 2 }
+  expect mix.find_timed("rrxr", [5, 5, 4, 3], timing) fails FallingTime { position: 2 }
+  expect mix.find_timed("rrx", [-1, -2, most], timing) fails FallingTime { position: 1 }
+  expect mix.find_timed("rx", [-1, most], timing) fails DurationOverflow {}
+}
+
+test "a sequence may last as long as the largest Int" {
+  times = each([0, most], [Int.min_value(), -1])
+  expect places(incident().find_timed("rx", times, within_30)) == [(1, 2, 6)]
+  expect places(incident().find_timed("rx", times, Timing { max_duration: most })) == [(0, 2, 3)]
+}
+
+test "a search's worst time cost is that of the limit or the whole sequence, whichever is less" {
+  mix = incident()
+  loose = Timing { max_duration: 30, rate: 1 << 62 }
+  expect mix.find_timed("rx", [0, 2], loose) fails CostOverflow { length: 2 }
+  expect places(mix.find_timed("rx", [0, 2], Timing { ..loose, max_duration: 1 })) == [(1, 2, 6)]
+  expect places(mix.find_timed("rx", [0, 1], loose)) == [(1, 2, 6)]
+}
+
+test "a search's worst time cost has to fit together with the mix's worst cost" {
+  (mix, timing) = (incident(), Timing { max_duration: most, rate: 1 })
+  expect places(mix.find_timed("rx", [0, most - 8], timing, shortest: 2)) == [(0, 2, most - 5)]
+  expect mix.find_timed("rx", [0, most - 7], timing) fails CostOverflow { length: 2 }
+  expect places(mix.find_timed("rx", [0, most - 7], timing, longest: 1)) == [(1, 2, 6)]
 }
