@@ -1,6 +1,9 @@
 // Checks the package from outside, against a slow model that shares none of its code.
 
-import ingredients { Comparison, CostOverflow, Difference, Ingredient, Mix, Others, Stretch }
+import ingredients {
+  Comparison, CostOverflow, Difference, Ingredient, Mix, Others, Stretch, TimedComparison,
+  TimedStretch, Timing,
+}
 import random
 
 data Search {
@@ -110,14 +113,9 @@ test "a comparison agrees with a direct count, however the items are shuffled" (
   expect search.mix().compare(shuffled) == search.count_directly(search.sequence)
 }
 
-// An answer describes the items. If it also carried the mix's symbols, a search's memory would grow
-// with the results times those symbols.
-test "symbols that never occur leave no trace in an answer" (seed: u64) {
-  var rng = random.new(seed)
-  search = random_search(edit rng)
-
-  // No item is negative.
-  var padded = copy search, unused = -1
+// No item is negative, so the symbols that this adds never occur.
+fn Search.with_unused_symbols(self, edit rng: random.Rng) -> Search {
+  var padded = copy self, unused = -1
   for edit ingredient in padded.ingredients {
     for _ in 0..rng.below(20) {
       ingredient.symbols.insert(rng.below(ingredient.symbols.size + 1), unused)
@@ -125,6 +123,15 @@ test "symbols that never occur leave no trace in an answer" (seed: u64) {
     }
   }
 
+  padded
+}
+
+// An answer describes the items. If it also carried the mix's symbols, a search's memory would grow
+// with the results times those symbols.
+test "symbols that never occur leave no trace in an answer" (seed: u64) {
+  var rng = random.new(seed)
+  search = random_search(edit rng)
+  padded = search.with_unused_symbols(edit rng)
   expect padded.run() == search.run()
   expect padded.mix().compare(search.sequence) == search.mix().compare(search.sequence)
 }
@@ -170,4 +177,124 @@ test "with huge costs, a search is either refused or scales exactly" (seed: u64)
     expect scaled.map(each => (each.start, each.end, each.cost))
       == found.map(each => (each.start, each.end, each.cost * scale))
   }
+}
+
+data TimedSearch { search: Search, times: List<Int>, timing: Timing }
+
+// Most times are equal or close, with a long gap now and then.
+fn random_timed_search(edit rng: random.Rng) -> TimedSearch {
+  var search = random_search(edit rng), times = List<Int>(), now = rng.below(100) - 50
+  if rng.below(2) == 0 { search.shortest = 1 }
+  if rng.below(2) == 0 { search.longest = Int.max_value() }
+  for _ in search.sequence {
+    times.push(now)
+    now += if rng.below(6) == 0 { rng.below(30) } else { rng.below(3) }
+  }
+
+  timing = Timing {
+    max_duration: if rng.below(6) == 0 { Int.max_value() } else { rng.below(15) },
+    tolerated: rng.below(6),
+    rate: rng.below(4),
+  }
+
+  TimedSearch { search, times, timing }
+}
+
+fn TimedSearch.run(self) -> List<TimedStretch<Int>> {
+  Search { sequence, shortest, longest, max_cost, max_results, .. } = @search
+  @search.mix().find_timed(sequence, @times, @timing, shortest, longest, max_cost, max_results)
+}
+
+fn TimedSearch.compare(self) -> TimedComparison<Int> {
+  @search.mix().compare_timed(@search.sequence, @times, @timing)
+}
+
+fn TimedSearch.count_directly(self, start: Int, end: Int) -> TimedComparison<Int> {
+  Comparison { cost, has_required, shortages, surpluses, others, others_cost } =
+    @search.count_directly(@search.sequence[start..end])
+  var duration = 0
+  for at in start + 1..end { duration += @times[at] - @times[at - 1] }
+  var time_cost = 0
+  for _ in @timing.tolerated..duration { time_cost += @timing.rate }
+
+  TimedComparison {
+    cost: cost + time_cost,
+    has_required,
+    shortages,
+    surpluses,
+    others,
+    others_cost,
+    duration,
+    time_cost,
+    is_within_max_duration: duration <= @timing.max_duration,
+  }
+}
+
+fn TimedSearch.qualifying_windows(self) -> List<TimedStretch<Int>> {
+  var windows = List<TimedStretch<Int>>()
+
+  // Times can only add to a window's cost, so none qualifies that wouldn't without them.
+  for window in @search.qualifying_windows() {
+    Stretch { start, end, shortages, surpluses, others, others_cost, .. } = window
+    TimedComparison { cost, duration, time_cost, is_within_max_duration, .. } =
+      @count_directly(start, end)
+    if is_within_max_duration and cost <= @search.max_cost {
+      windows.push(TimedStretch {
+        start,
+        end,
+        cost,
+        shortages,
+        surpluses,
+        others,
+        others_cost,
+        duration,
+        time_cost,
+      })
+    }
+  }
+
+  windows
+}
+
+test "a timed search agrees with sorting every window and taking those that still fit" (seed: u64) {
+  var rng = random.new(seed)
+  for _ in 0..10 {
+    timed = random_timed_search(edit rng)
+    var expected = List<TimedStretch<Int>>()
+    for window in timed.qualifying_windows().sorted_by(each => (each.cost, each.end, -each.start)) {
+      if expected.all(chosen => chosen.end <= window.start or window.end <= chosen.start) {
+        expected.push(window)
+      }
+    }
+
+    expect timed.run() == expected.first_items(timed.search.max_results)
+  }
+}
+
+test "a timed comparison agrees with a direct count, however the symbols are shuffled" (seed: u64) {
+  var rng = random.new(seed)
+  timed = random_timed_search(edit rng)
+  var shuffled = copy timed
+  rng.shuffle(edit shuffled.search.sequence)
+  expect shuffled.compare() == timed.count_directly(0, timed.times.size)
+}
+
+test "adding the same amount to every time changes no answer" (seed: u64, amount: i32) {
+  var rng = random.new(seed)
+  timed = random_timed_search(edit rng)
+  first = timed.times.first() else return
+  duration = timed.times[timed.times.size - 1] - first
+  for new_first in [first + amount, Int.min_value(), Int.max_value() - duration] {
+    shifted = TimedSearch { ..timed, times: timed.times.map(time => time - first + new_first) }
+    expect shifted.run() == timed.run()
+    expect shifted.compare() == timed.compare()
+  }
+}
+
+test "symbols that never occur leave no trace in a timed answer" (seed: u64) {
+  var rng = random.new(seed)
+  timed = random_timed_search(edit rng)
+  padded = TimedSearch { ..timed, search: timed.search.with_unused_symbols(edit rng) }
+  expect padded.run() == timed.run()
+  expect padded.compare() == timed.compare()
 }
