@@ -219,12 +219,11 @@ fn best_from(edit window: Window, start: Int, last_end: Size, limits: Limits) ->
     }
 
     window.move_to(start, end)
-    time_cost = limits.time_cost(start, end)
 
-    // These two only grow with the window, so no longer one could be within the budget.
-    if window.surplus_cost() + time_cost > budget {
+    // A surplus only grows with the window, so no longer one could be within the budget.
+    if window.surplus_cost() > budget {
       prove every further in end..last_end + 1 {
-        counted_cost(targets, kinds[start..further]) + limits.time_cost_of(start, further) > budget
+        counted_cost(targets, kinds[start..further]) > budget
       } by {
         target.surplus_only_grows(targets, kinds, start, end, further)
       }
@@ -232,8 +231,11 @@ fn best_from(edit window: Window, start: Int, last_end: Size, limits: Limits) ->
       break
     }
 
-    cost = window.cost() + time_cost
-    if window.has_required() and cost <= budget {
+    // Most windows stop here, so a search without times doesn't pay for them.
+    if not window.has_required() or window.cost() > budget { continue }
+
+    cost = window.cost() + limits.time_cost(start, end)
+    if cost <= budget {
       best = Span { start, end, cost }
       budget = cost - 1
     }
