@@ -5,7 +5,7 @@
 must not panic
 must terminate
 
-import ./ingredients { Cost, Count, Ingredient, Mix, Others }
+import ./ingredients { Cost, Count, Ingredient, Mix, Others, Timing }
 
 // Generic code is only proved for the types that it's used with. So these use the whole package,
 // and the laws below, with each kind of symbol that the README offers.
@@ -19,7 +19,7 @@ pub fn with_records(calls: Calls<Request>) { make(calls) }
 pub type Event = retry | timeout | exit(Int) | message(Text)
 pub data Request { path: Text, status: u16 }
 
-// The arguments for a mix, a search and a comparison.
+// The arguments for a mix, a search and a comparison, with and without times.
 pub data Calls<T: Key + Copy> {
   ingredients: List<Ingredient<T>>,
   others: Others,
@@ -29,14 +29,18 @@ pub data Calls<T: Key + Copy> {
   max_cost: Cost,
   max_results: Count,
   shuffled: List<T>,
+  times: List<Int>,
+  timing: Timing,
 }
 
 fn make<T: Key + Copy>(calls: Calls<T>) {
-  Calls { ingredients, others, sequence, shortest, longest, max_cost, max_results, shuffled } =
+  Calls { ingredients, others, sequence, shortest, longest, max_cost, max_results, shuffled, .. } =
     calls
   mix = Mix<T>.new(ingredients, others)
   _ = mix.find(sequence, shortest, longest, max_cost, max_results)
   _ = mix.compare(shuffled)
+  _ = mix.find_timed(sequence, calls.times, calls.timing, shortest, longest, max_cost, max_results)
+  _ = mix.compare_timed(shuffled, calls.times, calls.timing)
 
   // Nothing here needs this law, but without the call it wouldn't be proved for T.
   proof shuffling_a_window_keeps_its_cost(mix, sequence, shuffled)

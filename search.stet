@@ -27,24 +27,36 @@ fn is_better(a: Span, b: Span) -> Bool {
   a.start > b.start
 }
 
-spec fn Limits.time_cost_of(self, start: Int, end: Int) -> Int {
-  require 0 <= start <= end, @is_in_time(start, end)
+pub spec fn Limits.time_cost_of(self, start: Int, end: Int) -> Int {
+  opaque
+
+  require @is_in_time(start, end)
+
+  claim result >= 0
 
   timeline = @timeline else return 0
   timeline.timing.cost_of(duration_of(timeline.times[start..end]))
 }
 
-spec fn Limits.is_in_time(self, start: Int, end: Int) -> Bool {
+pub spec fn Limits.is_in_time(self, start: Int, end: Int) -> Bool {
+  opaque
   timeline = @timeline else return true
   timeline.allows(start, end)
 }
 
+pub spec fn Limits.time_cost_ceiling(self) -> Int {
+  opaque
+
+  claim result >= 0
+
+  timeline = @timeline else return 0
+  timeline.timing.cost_ceiling(timeline.times)
+}
+
 // Any times are those of a sequence of this size, and no span's whole cost can overflow.
 pub spec fn Limits.suit(self, targets: [Target], size: Int) -> Bool {
-  ceiling = total_ceiling(targets, min(@longest, size))
-  timeline = @timeline else return ceiling <= Int.max_value()
-  timeline.times.size == size
-    and ceiling + timeline.timing.cost_ceiling(timeline.times) <= Int.max_value()
+  total_ceiling(targets, min(@longest, size)) + @time_cost_ceiling() <= Int.max_value()
+    and if @timeline is some(timeline) { timeline.times.size == size }
 }
 
 // Whether a span could be a result, and has the cost that a direct count gives.
@@ -114,7 +126,8 @@ internal fn best_spans(targets: [Target], kinds: [Int], limits: Limits) -> List<
   var queue = Heap<Span>(), chosen = List<Span>()
 
   // For each start, the furthest that a span may end.
-  var reach: List<Size> = List.filled_by(kinds.size, start => limits.last_end(start, kinds.size))
+  var reach = limits.last_ends(kinds.size)
+  spec last_ends = reach
 
   for start in 0..kinds.size {
     invariant every other: Span {
@@ -132,6 +145,8 @@ internal fn best_spans(targets: [Target], kinds: [Int], limits: Limits) -> List<
     // Each pass removes a span, or replaces it with one that ends sooner.
     decreases queue.items().sum(queued => queued.end)
 
+    invariant never_falls(reach)
+    invariant every start, end in reach { end <= last_ends[start] }
     invariant is_heap(queue.items(), is_better)
     invariant every queued in queue.items() { qualifies(queued, targets, kinds, limits) }
     invariant every taken in chosen { qualifies(taken, targets, kinds, limits) }
@@ -167,13 +182,29 @@ internal fn best_spans(targets: [Target], kinds: [Int], limits: Limits) -> List<
   chosen
 }
 
-// The furthest that a span from this start may end, in a sequence of this size.
-fn Limits.last_end(self, start: Int, size: Size) -> Size {
-  by_length = start + min(@longest, size - start)
-  if @timeline is some(timeline) { min(by_length, timeline.last_end(start)) } else { by_length }
+// For each start in a sequence of this size, the furthest end that the length and duration allow.
+fn Limits.last_ends(self, size: Size) -> List<Size> {
+  proved require if @timeline is some(timeline) { timeline.times.size == size }
+
+  claim result.size == size and never_falls(result)
+  claim every start, last_end in result { last_end <= size and last_end - start <= @longest }
+  claim every start, last_end in result {
+    every end in start + 1..=min(start + @longest, size) {
+      (end <= last_end) == @is_in_time(start, end)
+    }
+  }
+
+  List.filled_by(size, start => {
+    in_time = if @timeline is some(timeline) { timeline.last_end(start) } else { size }
+    start + min(@longest, in_time - start)
+  })
 }
 
 fn Limits.time_cost(self, start: Int, end: Int) -> Int {
+  proved require @is_in_time(start, end) and @time_cost_ceiling() <= Int.max_value()
+
+  claim result == @time_cost_of(start, end) and result <= @time_cost_ceiling()
+
   if @timeline is some(timeline) { timeline.cost(start, end) } else { 0 }
 }
 

@@ -180,7 +180,21 @@ pub fn Mix.find_timed(
   targets = @targets()
   kinds = sequence.map(item => @kind_of(item))
   limits = search.Limits { shortest, longest, max_cost, max_results, timeline }
+  proof @ceilings_agree(targets, length)
   spans = search.best_spans(targets, kinds, limits)
+  proof @spans_agree(targets, sequence, kinds, limits, spans)
+  prove every start in 0..sequence.size {
+    every end in start..=sequence.size {
+      if duration_of(times[start..end]) <= timing.max_duration {
+        limits.is_in_time(start, end)
+          and limits.time_cost_of(start, end) == timing.cost_of(duration_of(times[start..end]))
+      }
+    }
+  }
+
+  // The ceiling only grows with the length, so the check above covers each span.
+  prove every span in spans { @cost_ceiling(span.end - span.start) <= Int.max_value() }
+
   spans.map(span => @timed_stretch(sequence, timeline, span))
 }
 
@@ -191,6 +205,12 @@ fn Mix.timed_stretch(
   span: search.Span,
 ) -> TimedStretch<T> {
   from self, sequence
+
+  proved require timeline.times.size == sequence.size and timeline.allows(span.start, span.end)
+  proved require @cost_ceiling(span.end - span.start) <= Int.max_value()
+  proved require timeline.timing.cost_ceiling(timeline.times) <= Int.max_value()
+
+  claim result.start == span.start and result.end == span.end and result.cost == span.cost
 
   Stretch { start, end, cost, shortages, surpluses, others, others_cost } = @stretch(sequence, span)
   TimedStretch {

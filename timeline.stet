@@ -45,6 +45,17 @@ pub fn Timeline.new(times: [Int], item_count: Size, timing: Timing) -> Timeline
     fails TimeCountMismatch | FallingTime | DurationOverflow {
   claim succeeds == are_valid_times(times, item_count)
   claim if succeeds { result.times == times and result.timing == timing }
+  claim if fails {
+    if times.size != item_count {
+      fails TimeCountMismatch { items, times: time_count }
+        and items == item_count
+        and time_count == times.size
+    } else if not never_falls(times) {
+      fails FallingTime { position } and first_falls_at(times, position)
+    } else {
+      fails DurationOverflow
+    }
+  }
 
   if times.size != item_count {
     fail TimeCountMismatch { items: item_count, times: times.size }

@@ -2,6 +2,7 @@
 
 import ./target {
   Target, are_kinds, ceiling_fits, counted_cost, counted_surplus_cost, includes_required,
+  total_ceiling,
 }
 
 // What a window's items add up to.
@@ -59,6 +60,7 @@ internal fn Window.new(targets: [Target], kinds: [Int], longest: Size) -> Window
 
 pub fn Window.cost(self) -> Int {
   claim result == counted_cost(@targets, @kinds[@start..@end])
+  claim 0 <= result <= total_ceiling(@targets, @longest)
 
   proof totals_fit(@targets, @counts, @longest)
   @totals.shortage_cost + @totals.surplus_cost
@@ -187,7 +189,9 @@ proof fn totals_fit(targets: [Target], counts: [Int], longest: Int) {
   shortage_cost = all.sum(kind => targets[kind].exact_shortage_cost(counts[kind]))
   surplus_cost = all.sum(kind => targets[kind].exact_surplus_cost(counts[kind]))
 
-  claim shortage_cost >= 0 and surplus_cost >= 0 and shortage_cost + surplus_cost <= Int.max_value()
+  claim shortage_cost >= 0
+    and surplus_cost >= 0
+    and shortage_cost + surplus_cost <= total_ceiling(targets, longest)
   claim every kind, target in targets {
     0 <= target.exact_shortage_cost(counts[kind]) <= shortage_cost
       and 0 <= target.exact_surplus_cost(counts[kind]) <= surplus_cost

@@ -98,19 +98,21 @@ proof fn Mix.spans_agree(
 
   claim every start in 0..sequence.size {
     every end in start + limits.shortest..=min(start + limits.longest, sequence.size) {
-      cost = @cost_of(sequence[start..end])
-      if @has_required_in(sequence[start..end]) and cost <= limits.max_cost {
-        (any span in spans {
-          span.start < end and start < span.end and is_as_good(span, start, end, cost)
-        })
+      if @has_required_in(sequence[start..end]) and limits.is_in_time(start, end) {
+        cost = @cost_of(sequence[start..end]) + limits.time_cost_of(start, end)
+        cost > limits.max_cost
+          or (any span in spans {
+            span.start < end and start < span.end and is_as_good(span, start, end, cost)
+          })
           or (spans.size == limits.max_results
             and every span in spans { is_as_good(span, start, end, cost) })
       }
     }
   } by {
-    counted = @cost_of(sequence[start..end])
-    prove if @has_required_in(sequence[start..end]) and counted <= limits.max_cost {
-      search.qualifies(search.Span { start, end, cost: counted }, targets, kinds, limits)
+    prove if @has_required_in(sequence[start..end]) and limits.is_in_time(start, end) {
+      counted = @cost_of(sequence[start..end]) + limits.time_cost_of(start, end)
+      counted > limits.max_cost
+        or search.qualifies(search.Span { start, end, cost: counted }, targets, kinds, limits)
     }
   }
 }
