@@ -6,6 +6,7 @@ must not panic
 must terminate
 
 import ./ingredients { Cost, Count, Ingredient, Mix, Others, Timing }
+import ./timeline { duration_of }
 
 // Generic code is only proved for the types that it's used with. So these use the whole package,
 // and the laws below, with each kind of symbol that the README offers.
@@ -47,6 +48,12 @@ fn make<T: Key + Copy>(calls: Calls<T>) {
 
   // Nor would this one. `stet prove --prune` removes a step that has no comment.
   proof shuffling_a_result_keeps_its_cost(mix, calls)
+
+  // The same goes for the law about shuffling a timed window.
+  proof shuffling_a_timed_window_keeps_its_cost(mix, calls)
+
+  // And for the one about shuffling a timed result.
+  proof shuffling_a_timed_result_keeps_its_cost(mix, calls)
 }
 
 pub proof fn shuffling_a_window_keeps_its_cost<T: Key + Copy>(
@@ -77,19 +84,52 @@ pub proof fn shuffling_a_result_keeps_its_cost<T: Key + Copy>(mix: Mix<T>, calls
     }
   }
 
-  prove every start in 0..sequence.size {
-    every end in start..=sequence.size {
-      if is_permutation(sequence[start..end], shuffled) {
-        mix.cost_of(sequence[start..end]) == mix.cost_of(shuffled)
-          and mix.has_required_in(sequence[start..end]) == mix.has_required_in(shuffled)
-      }
-    }
-  } by {
-    order_is_ignored(mix, sequence[start..end], shuffled)
-  }
-
+  order_is_ignored_in_each_window(mix, sequence, shuffled)
   longest = min(calls.longest, sequence.size)
   prove if shuffled.size <= longest { mix.cost_ceiling(shuffled.size) <= mix.cost_ceiling(longest) }
+}
+
+// The symbols move, while the times stay put.
+pub proof fn shuffling_a_timed_window_keeps_its_cost<T: Key + Copy>(mix: Mix<T>, calls: Calls<T>) {
+  (items, shuffled, times, timing) = (calls.sequence, calls.shuffled, calls.times, calls.timing)
+
+  claim if is_permutation(items, shuffled)
+      and mix.compare_timed(items, times, timing) returns before {
+    mix.compare_timed(shuffled, times, timing) returns after
+      and after.cost == before.cost
+      and after.has_required == before.has_required
+  }
+
+  if is_permutation(items, shuffled) { order_is_ignored(mix, items, shuffled) }
+}
+
+pub proof fn shuffling_a_timed_result_keeps_its_cost<T: Key + Copy>(mix: Mix<T>, calls: Calls<T>) {
+  (sequence, shuffled, times, timing) = (calls.sequence, calls.shuffled, calls.times, calls.timing)
+
+  claim if mix.find_timed(
+    sequence, times, timing, calls.shortest, calls.longest, calls.max_cost, calls.max_results,
+  ) returns found {
+    every stretch in found {
+      if is_permutation(sequence[stretch.start..stretch.end], shuffled) {
+        mix.compare_timed(shuffled, times[stretch.start..stretch.end], timing) returns after
+          and after.cost == stretch.cost
+          and after.has_required
+      }
+    }
+  }
+
+  order_is_ignored_in_each_window(mix, sequence, shuffled)
+  longest = min(calls.longest, sequence.size)
+  prove if shuffled.size <= longest { mix.cost_ceiling(shuffled.size) <= mix.cost_ceiling(longest) }
+  prove every start in 0..times.size {
+    every end in start..=times.size {
+      duration = duration_of(times[start..end])
+      if timeline.are_valid_times(times, sequence.size) and duration <= timing.max_duration {
+        timeline.are_valid_times(times[start..end], end - start)
+          and timing.cost_of(duration) <= timing.cost_ceiling(times)
+      }
+    }
+  }
 }
 
 proof fn order_is_ignored<T: Key + Copy>(mix: Mix<T>, items: [T], shuffled: [T]) {
@@ -100,5 +140,18 @@ proof fn order_is_ignored<T: Key + Copy>(mix: Mix<T>, items: [T], shuffled: [T])
 
   prove every ingredient in mix.ingredients {
     ingredient.count_in(items) == ingredient.count_in(shuffled)
+  }
+}
+
+proof fn order_is_ignored_in_each_window<T: Key + Copy>(mix: Mix<T>, sequence: [T], shuffled: [T]) {
+  claim every start in 0..sequence.size {
+    every end in start..=sequence.size {
+      if is_permutation(sequence[start..end], shuffled) {
+        mix.cost_of(sequence[start..end]) == mix.cost_of(shuffled)
+          and mix.has_required_in(sequence[start..end]) == mix.has_required_in(shuffled)
+      }
+    }
+  } by {
+    order_is_ignored(mix, sequence[start..end], shuffled)
   }
 }
