@@ -5,7 +5,9 @@
 must not panic
 must terminate
 
-import ./ingredients { Cost, Count, Ingredient, Mix, Others, Timing }
+part proofs/rankings
+
+import ./ingredients { Cost, Count, Ingredient, Mix, Others, TimedStretch, Timing }
 import ./timeline { duration_of }
 
 // Generic code is only proved for the types that it's used with. So these use the whole package,
@@ -54,6 +56,12 @@ fn make<T: Key + Copy>(calls: Calls<T>) {
 
   // And for the one about shuffling a timed result.
   proof shuffling_a_timed_result_keeps_its_cost(mix, calls)
+
+  // And for shifting a comparison. A law is proved for all arguments, and not just these.
+  proof shifting_the_times_keeps_a_comparison(mix, calls, calls.times, 0)
+
+  // And for shifting a search.
+  proof shifting_the_times_keeps_the_results(mix, calls, calls.times, 0)
 }
 
 pub proof fn shuffling_a_window_keeps_its_cost<T: Key + Copy>(
@@ -130,6 +138,81 @@ pub proof fn shuffling_a_timed_result_keeps_its_cost<T: Key + Copy>(mix: Mix<T>,
       }
     }
   }
+}
+
+spec fn is_shifted(times: [Int], shifted: [Int], amount: Int) -> Bool {
+  shifted.size == times.size and every at, time in times { shifted[at] == time + amount }
+}
+
+pub proof fn shifting_the_times_keeps_a_comparison<T: Key + Copy>(
+  mix: Mix<T>,
+  calls: Calls<T>,
+  shifted: [Int],
+  amount: Int,
+) {
+  (items, times, timing) = (calls.sequence, calls.times, calls.timing)
+
+  claim if is_shifted(times, shifted, amount)
+      and mix.compare_timed(items, times, timing) returns before {
+    mix.compare_timed(items, shifted, timing) returns after
+      and after.cost == before.cost
+      and after.has_required == before.has_required
+      and after.duration == before.duration
+      and after.time_cost == before.time_cost
+      and after.is_within_max_duration == before.is_within_max_duration
+  }
+}
+
+// What a stretch lacks or adds is a direct count of its items, so that stays the same too.
+pub proof fn shifting_the_times_keeps_the_results<T: Key + Copy>(
+  mix: Mix<T>,
+  calls: Calls<T>,
+  shifted: [Int],
+  amount: Int,
+) {
+  (sequence, times, timing) = (calls.sequence, calls.times, calls.timing)
+  (shortest, longest) = (calls.shortest, calls.longest)
+  (max_cost, max_results) = (calls.max_cost, calls.max_results)
+
+  claim if is_shifted(times, shifted, amount)
+      and mix.find_timed(
+        sequence, times, timing, shortest, longest, max_cost, max_results,
+      ) returns before {
+    mix.find_timed(
+      sequence, shifted, timing, shortest, longest, max_cost, max_results,
+    ) returns after
+      and after.size == before.size
+      and every at, stretch in after {
+        has_same_place_and_cost(stretch, before[at])
+          and stretch.duration == before[at].duration
+          and stretch.time_cost == before[at].time_cost
+      }
+  }
+
+  if is_shifted(times, shifted, amount)
+      and mix.find_timed(
+        sequence, times, timing, shortest, longest, max_cost, max_results,
+      ) returns before {
+    prove timeline.are_valid_times(shifted, sequence.size)
+      and duration_of(shifted) == duration_of(times)
+    if mix.find_timed(
+      sequence, shifted, timing, shortest, longest, max_cost, max_results,
+    ) returns after {
+      prove every stretch in before {
+        stretch.duration == duration_of(shifted[stretch.start..stretch.end])
+      }
+
+      prove every stretch in after {
+        stretch.duration == duration_of(times[stretch.start..stretch.end])
+      }
+
+      rankings_agree(before, after, max_results, max(before.size, after.size))
+    }
+  }
+}
+
+spec fn has_same_place_and_cost<T: Key + Copy>(a: TimedStretch<T>, b: TimedStretch<T>) -> Bool {
+  a.start == b.start and a.end == b.end and a.cost == b.cost
 }
 
 proof fn order_is_ignored<T: Key + Copy>(mix: Mix<T>, items: [T], shuffled: [T]) {

@@ -1,0 +1,55 @@
+// A lemma that shows that two searches agree, if neither passes over any of the other's results.
+
+part of proved
+
+// The stretches are separate, and the best come first.
+spec fn is_ranking<T: Key + Copy>(found: [TimedStretch<T>]) -> Bool {
+  every at, later in found {
+    every earlier in found[..at] {
+      (earlier.end <= later.start or later.end <= earlier.start)
+        and earlier.is_as_good_as(later.start, later.end, later.cost)
+    }
+  }
+}
+
+spec fn accounts_for<T: Key + Copy>(
+  found: [TimedStretch<T>],
+  other: TimedStretch<T>,
+  max_results: Int,
+) -> Bool {
+  (any stretch in found {
+    stretch.start < other.end
+      and other.start < stretch.end
+      and stretch.is_as_good_as(other.start, other.end, other.cost)
+  })
+    or (found.size == max_results
+      and every stretch in found { stretch.is_as_good_as(other.start, other.end, other.cost) })
+}
+
+// The two have the same first `count` stretches.
+proof fn rankings_agree<T: Key + Copy>(
+  a: [TimedStretch<T>],
+  b: [TimedStretch<T>],
+  max_results: Int,
+  count: Int,
+) {
+  require is_ranking(a), is_ranking(b), 0 <= count <= max(a.size, b.size) <= max_results
+  require every other in b { accounts_for(a, other, max_results) }
+  require every other in a { accounts_for(b, other, max_results) }
+
+  claim count <= a.size
+    and count <= b.size
+    and every at in 0..count { has_same_place_and_cost(a[at], b[at]) }
+
+  if count > 0 {
+    last = count - 1
+    rankings_agree(a, b, max_results, last)
+    prove if last < b.size {
+      last < a.size and a[last].is_as_good_as(b[last].start, b[last].end, b[last].cost)
+    }
+
+    prove if last < a.size {
+      last < b.size and b[last].is_as_good_as(a[last].start, a[last].end, a[last].cost)
+    }
+  }
+}
