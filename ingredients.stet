@@ -247,7 +247,6 @@ fn Mix.check_costs_fit(self, length: Size, time_cost: Cost = 0) fails CostOverfl
   claim if fails CostOverflow { length: named } { named == length }
 
   targets = @targets()
-  proof @ceilings_agree(targets, length)
   if not target.costs_fit(targets, length, time_cost) { fail CostOverflow { length } }
 }
 

@@ -129,15 +129,6 @@ pub proof fn shuffling_a_timed_result_keeps_its_cost<T: Key + Copy>(mix: Mix<T>,
   order_is_ignored_in_each_window(mix, sequence, shuffled)
   longest = min(calls.longest, sequence.size)
   prove if shuffled.size <= longest { mix.cost_ceiling(shuffled.size) <= mix.cost_ceiling(longest) }
-  prove every start in 0..times.size {
-    every end in start..=times.size {
-      duration = duration_of(times[start..end])
-      if timeline.are_valid_times(times, sequence.size) and duration <= timing.max_duration {
-        timeline.are_valid_times(times[start..end], end - start)
-          and timing.cost_of(duration) <= timing.cost_ceiling(times)
-      }
-    }
-  }
 }
 
 spec fn is_shifted(times: [Int], shifted: [Int], amount: Int) -> Bool {

@@ -44,10 +44,13 @@ proof fn rankings_agree<T: Key + Copy>(
   if count > 0 {
     last = count - 1
     rankings_agree(a, b, max_results, last)
+
+    // None of the earlier stretches overlaps b's next one, so a's next is at least as good.
     prove if last < b.size {
       last < a.size and a[last].is_as_good_as(b[last].start, b[last].end, b[last].cost)
     }
 
+    // The same holds the other way around, so the two are the same.
     prove if last < a.size {
       last < b.size and b[last].is_as_good_as(a[last].start, a[last].end, a[last].cost)
     }
