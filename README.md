@@ -1,7 +1,8 @@
 # ingredients
 A Stet package that finds the stretches of a sequence whose contents resemble a wanted mix in any
 order, such as roughly three retries, a timeout and a restart close together. It returns the best
-separate stretches, and lists what each lacks or adds.
+separate stretches, and lists what each lacks or adds. "Close together" can be a number of items or
+a length of time.
 
 Add it to your project with `stet add DIR local/ingredients`, where DIR is this folder.
 
@@ -75,6 +76,68 @@ window that still fits. `longest` may be more than the sequence has.
 `find` fails with `InvalidLengths` unless `1 <= shortest <= longest`. Both calls fail with
 `CostOverflow` if all the worst shortages and surpluses for their longest window wouldn't fit in an
 Int together.
+
+## Searching by time
+`mix.find_timed(sequence, times, timing, shortest, longest, max_cost, max_results)` searches as
+`find` does, but only among the windows that don't last too long. The last four arguments are
+optional: `shortest` is then 1, and the others set no limit. This is demo/timed.stet:
+
+```stet
+import local/ingredients { Ingredient, Mix, Others, Timing }
+
+fn main() {
+  incident = Mix<Text>.new(
+    [
+      Ingredient { symbols: ["retry"], wanted: 2, shortage_cost: 3 },
+      Ingredient { symbols: ["restart"], required: 1 },
+    ],
+    Others { surplus_cost: 0 },
+  )
+
+  log: List<Text> = ["retry", "retry", "restart", "retry", "restart", "retry", "retry", "restart"]
+  seconds = [0, 10, 20, 100, 101, 102, 500, 900]
+  timing = Timing { max_duration: 30, tolerated: 18, rate: 1 }
+  for stretch in incident.find_timed(log, seconds, timing) {
+    Console.print("{stretch.start}..{stretch.end} lasts {stretch.duration}, costs {stretch.cost}")
+  }
+}
+```
+```text
+3..6 lasts 2, costs 0
+0..3 lasts 20, costs 2
+7..8 lasts 0, costs 6
+```
+
+`times` has one whole number for each item, in any unit. Times may be negative and may repeat, but
+never fall. A window's duration is its last item's time minus its first's, whatever their symbols,
+so one item, or none, lasts 0. A window may begin or end among items that share a time.
+
+| A Timing's | Means | Default |
+|-|-|-|
+| `max_duration` | The longest that a result may last. Exactly that long qualifies | |
+| `tolerated` | How long a window can last at no cost | 0 |
+| `rate` | The cost of each unit of time beyond that | 0 |
+
+All three are from 0 up. The time cost is part of a window's whole `cost`, so it counts in the
+ranking and against `max_cost`. Ties still go by position and length, and never by duration.
+
+A `TimedStretch` has all that a Stretch has, and its `duration` and `time_cost`.
+`mix.compare_timed(items, times, timing)` gives all that `compare` does, those two, and
+`is_within_max_duration`. A window that lasts too long is still costed in full.
+
+A timed call fails with the first of these that applies:
+
+| Error | When |
+|-|-|
+| `InvalidLengths` | A search's lengths are bad, as for `find` |
+| `TimeCountMismatch` | There aren't as many `times` as `items`. It has both numbers |
+| `FallingTime` | A time is less than the one before it. `position` is the first such, from 0 |
+| `DurationOverflow` | The last time minus the first doesn't fit in an Int |
+| `CostOverflow` | The worst cost, as above, plus the worst time cost wouldn't fit in an Int |
+
+A comparison's worst time cost is its window's own. A search's is that of `max_duration` or of the
+whole sequence's duration, whichever is less. Its worst cost still goes by length alone, so by the
+whole sequence if you give no `longest`.
 
 ## Speed
 A search's time usually grows with the sequence's size times the number of lengths. A million items
