@@ -150,6 +150,11 @@ surplus alone costs more than that. It doesn't help over a run of items that are
 `surplus_cost` of 0 or by a large `tolerated`. Only `longest` limits those windows: a million free
 items take about a second with `longest: 100`.
 
+In a timed search, `max_duration` bounds the work as `longest` does. With no `longest`, a million
+items at about 100 to an allowed duration take one or two seconds, even if other items are free and
+a wanted one never occurs. Where a great many items can fall within one allowed duration, give
+`longest` as well.
+
 A window is also searched again each time that a better result cuts into it. With many ingredients
 and costs that keep doing so, a search can take many times longer.
 
@@ -161,6 +166,9 @@ Each result also takes time for every ingredient, and memory for each one that i
 With 1,000 ingredients, 12,000 results can take 400 MB, so set `max_results` or `max_cost`.
 
 ## What's proved
+These hold for the timed calls too. There, a cost includes the time cost, and shuffling means moving
+the symbols while the times stay put.
+
 - Shuffling a window's items changes neither its cost nor whether it has the required items. That
   goes for a search's result too: `compare` gives its items, in any order, the cost that it has.
 - Every result includes all the required items, and results never overlap.
@@ -170,6 +178,10 @@ With 1,000 ingredients, 12,000 results can take 400 MB, so set `max_results` or 
   broken as described above.
 - A window that qualifies is left out only if it overlaps a better result, or there are already
   `max_results` better ones. Together with the order, that settles which stretches come back.
+- No timed result lasts longer than `max_duration`. A window that lasts too long is never a result,
+  so it never crowds out one that qualifies.
+- Each `duration`, `time_cost` and `is_within_max_duration` is as described above.
+- Adding the same amount to every time changes no result or comparison.
 - A mix, a search or a comparison is refused in exactly the cases given above, and its error
   names the true cause.
 - Every call ends, and none overflows or panics, unless it runs out of memory.
@@ -177,12 +189,12 @@ With 1,000 ingredients, 12,000 results can take 400 MB, so set `max_results` or 
 All of the proofs are checked for symbols of Text, Str, Int and u8, and for one sample variant and
 one sample record.
 
-`stet add` still lists 4 guards and 1 loop as unproved, since it doesn't run those proofs. To have
+`stet add` still lists 5 guards and 1 loop as unproved, since it doesn't run those proofs. To have
 the last rule proved for your own type of symbol, write `claim never panics` and `claim terminates`
 in the function that calls the package, as test/importer.sh does. A file with `must not panic` can't
-call `find` or `compare`, and one with `must terminate` can't call `find`, since Stet checks those
-lines without the package's claims. `must only panic explicitly` works.
+search or compare, and one with `must terminate` can't search, with or without times, since Stet
+checks those lines without the package's claims. `must only panic explicitly` works.
 
-A negative count or cost is checked at run time where you pass it in, and panics. Use `Count.of(n)`
-or `Cost.of(n)` on a number from outside. Those two, the defaults and the wording of errors are only
-tested. The times and sizes above are only measured.
+A negative count, cost or Timing setting is checked at run time where you pass it in, and panics.
+Use `Count.of(n)` or `Cost.of(n)` on a number from outside. Those two, the defaults and the wording
+of errors are only tested. The speeds and sizes above are only measured.
