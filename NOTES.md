@@ -1,7 +1,10 @@
 # Notes
 
 ## Open questions about the spec
-None.
+- Should periods follow the clock? The ticket doesn't say where the first one begins, and all of its
+  cases start at time 0. Counting from time 0 would break rule 10, so the first period begins at the
+  first item's time. A log that starts at 9:20 has hours from 9:20, 10:20 and so on. Hours on the
+  clock would need another setting, for where a period begins.
 
 ## Rules that must always hold
 These hold for timed calls too.
@@ -14,12 +17,16 @@ These hold for timed calls too.
 5. A result costs what a direct count says, plus any time cost, and keeps to the lengths and the
    cost that I asked for.
 6. A window that qualifies is never passed over for a worse one. Of two that cost the same, the
-   better is the one that ends first, and then the one with fewer items.
+   better is the one that ends first, and then the one with fewer items. It's left out only for a
+   better result that overlaps it or shares its period, or because better ones fill the limit.
 7. Every call ends with an answer or an error, and never overflows or panics.
 8. Symbols that never occur in the sequence leave no trace in a result.
 9. No result lasts longer than I allowed, and a window that lasts too long never crowds out one that
    qualifies.
 10. Adding the same amount to every time changes no result or comparison.
+11. With a period, no two results belong to the same one. A window belongs to the period of its
+    first item.
+12. A period rules out a window only in favor of a better result that belongs to the same period.
 
 ## Other rules
 - The cheapest window comes first, even where giving it up would lower the results' total cost.
@@ -27,5 +34,6 @@ These hold for timed calls too.
 - "Required" is a count, from none up to the wanted count.
 - A search that neither length nor time bounds may be slow. The greatest duration bounds the work as
   the longest length does: a million items, about 100 to an allowed duration, take seconds.
+- A search is about as fast with a period as without, however short or long the period is.
 - A symbol that's repeated within one ingredient counts as if it were listed once.
 - A mix may have no ingredients. Every item is then one of the others.
