@@ -6,7 +6,9 @@ part counting, timed, proofs/ceilings, proofs/kinds
 
 import ./search
 import ./target { Target }
-import ./timeline { Timeline, are_valid_times, duration_of, first_falls_at, never_falls }
+import ./timeline {
+  Timeline, are_in_same_period, are_valid_times, duration_of, first_falls_at, never_falls,
+}
 
 // Both are whole numbers from 0 up. `Count.of(n)` and `Cost.of(n)` check a number from outside.
 pub type Count = target.Count

@@ -1,4 +1,4 @@
-// Chooses the best windows that don't overlap.
+// Chooses the best windows that don't overlap, and at most one from each period.
 //
 // Only the best window from each start is queued, so memory doesn't grow with the range of lengths.
 // If a chosen window has cut into one by its turn, that start is searched again in the room left.
@@ -6,7 +6,7 @@
 must not panic
 
 import ./target { Count, Target, are_kinds, counted_cost, includes_required, total_ceiling }
-import ./timeline { Timeline, duration_of, never_falls }
+import ./timeline { Timeline, duration_of, never_falls, period_number_of }
 import ./window { Window }
 
 pub data Limits {
@@ -16,6 +16,8 @@ pub data Limits {
   max_results: Count,
   // Without one, a span can last any time at no cost.
   timeline: Timeline? = none,
+  // The length of the timeline's periods, or 0 if it has none.
+  period: Count = 0,
 } where 1 <= shortest <= longest
 
 pub data Span { start: Int, end: Int, cost: Int }
@@ -51,6 +53,13 @@ pub spec fn Limits.time_cost_ceiling(self) -> Int {
 
   timeline = @timeline else return 0
   timeline.timing.cost_ceiling(timeline.times)
+}
+
+pub spec fn Limits.period_of(self, at: Int) -> Int? {
+  opaque
+  timeline = try @timeline
+  if @period == 0 or not 0 <= at < timeline.times.size { return none }
+  period_number_of(timeline.times, at, @period)
 }
 
 // Any times are those of a sequence of this size, and no span's whole cost can overflow.
@@ -113,7 +122,7 @@ spec fn is_pending(other: Span, queued: [Span]) -> Bool {
   any span in queued { span.start == other.start and is_as_good(span, other) }
 }
 
-// Returns the best span, then the best that doesn't overlap it, and so on.
+// Returns the best span, then the best that doesn't overlap it or share its period, and so on.
 internal fn best_spans(targets: [Target], kinds: [Int], limits: Limits) -> List<Span> {
   proved require are_kinds(targets, kinds) and limits.suit(targets, kinds.size)
 
@@ -123,7 +132,7 @@ internal fn best_spans(targets: [Target], kinds: [Int], limits: Limits) -> List<
   claim leaves_nothing_better(result, targets, kinds, limits)
 
   var window = Window.new(targets, kinds, min(limits.longest, kinds.size))
-  var queue = Heap<Span>(), chosen = List<Span>()
+  var queue = Heap<Span>(), chosen = List<Span>(), filled_periods = Set<Int>()
 
   // For each start, the furthest that a span may end.
   var reach = limits.last_ends(kinds.size)
@@ -171,9 +180,15 @@ internal fn best_spans(targets: [Target], kinds: [Int], limits: Limits) -> List<
     }
 
     span = queue.pop(is_better) else break
+    period = limits.period_at(span.start)
+
+    // Any shorter span from this start is in the same period, so there's no need to search again.
+    if period is some(number) and filled_periods.has(number) { continue }
+
     if span.end <= reach[span.start] {
       reserve(edit reach, span)
       chosen.push(span)
+      if period is some(number) { filled_periods.add(number) }
     } else if best_from(edit window, span.start, reach[span.start], limits) is some(shorter) {
       queue.push(shorter, is_better)
     }
@@ -206,6 +221,19 @@ fn Limits.time_cost(self, start: Int, end: Int) -> Int {
   claim result == @time_cost_of(start, end) and result <= @time_cost_ceiling()
 
   if @timeline is some(timeline) { timeline.cost(start, end) } else { 0 }
+}
+
+// Returns the number of this item's period, or none if there are no periods.
+fn Limits.period_at(self, at: Int) -> Int? {
+  proved require if @timeline is some(timeline) { 0 <= at < timeline.times.size }
+
+  claim result == @period_of(at)
+
+  if @period > 0 and @timeline is some(timeline) {
+    timeline.period_number(at, @period)
+  } else {
+    none
+  }
 }
 
 // Returns the cheapest span from this start that qualifies, and the shortest of those that tie.

@@ -83,6 +83,9 @@ pub data TimedStretch<T: Key + Copy> {
 
 // Searches as `find` does, where times[i] is the time of sequence[i]. Only the windows that keep to
 // timing.max_duration are considered, and each one's cost includes its time cost.
+//
+// A period above 0 cuts the time into periods of that length, from the first item's time on. Each
+// then has at most one result. A window belongs to the period of its first item.
 pub fn Mix.find_timed(
   self,
   sequence: [T],
@@ -92,6 +95,7 @@ pub fn Mix.find_timed(
   longest: Int = Int.max_value(),
   max_cost: Cost = Int.max_value(),
   max_results: Count = Int.max_value(),
+  period: Count = 0,
 ) -> List<TimedStretch<T>>
     fails InvalidLengths | TimeCountMismatch | FallingTime | DurationOverflow | CostOverflow {
   claim never panics
@@ -150,7 +154,17 @@ pub fn Mix.find_timed(
     }
   }
 
-  // A window that qualifies only gives way to better results, so never to one that lasts too long.
+  // No two results belong to the same period.
+  claim if succeeds {
+    every at, later in result {
+      every earlier in result[..at] {
+        not are_in_same_period(times, earlier.start, later.start, period)
+      }
+    }
+  }
+
+  // A window that qualifies only gives way to better results, so never to one that lasts too long
+  // or was skipped. A period only rules it out in favor of that period's own result.
   claim if succeeds {
     every start in 0..sequence.size {
       every end in start + shortest..=min(start + longest, sequence.size) {
@@ -160,7 +174,9 @@ pub fn Mix.find_timed(
             and duration <= timing.max_duration
             and cost <= max_cost {
           (any stretch in result {
-            stretch.start < end and start < stretch.end and stretch.is_as_good_as(start, end, cost)
+            ((stretch.start < end and start < stretch.end)
+                or are_in_same_period(times, stretch.start, start, period))
+              and stretch.is_as_good_as(start, end, cost)
           })
             or (result.size == max_results
               and every stretch in result { stretch.is_as_good_as(start, end, cost) })
@@ -179,7 +195,7 @@ pub fn Mix.find_timed(
 
   targets = @targets()
   kinds = sequence.map(item => @kind_of(item))
-  limits = search.Limits { shortest, longest, max_cost, max_results, timeline }
+  limits = search.Limits { shortest, longest, max_cost, max_results, timeline, period }
   proof @ceilings_agree(targets, length)
   spans = search.best_spans(targets, kinds, limits)
   proof @spans_agree(targets, sequence, kinds, limits, spans)

@@ -98,6 +98,16 @@ internal fn Timeline.last_end(self, start: Int) -> Size {
   start + @times[start..].partition_point(time => time - @times[start] <= @timing.max_duration)
 }
 
+// How many whole periods lie between the first item and this one. Counting from time 0 instead
+// would let a shift of all the times change a search's results.
+internal fn Timeline.period_number(self, at: Int, period: Int) -> Int {
+  proved require 0 <= at < @times.size and period > 0
+
+  claim result == period_number_of(@times, at, period)
+
+  @duration(0, at + 1) / period
+}
+
 // Returns none if the cost doesn't fit an Int.
 internal fn Timing.checked_cost(self, duration: Count) -> Cost? {
   claim if result is some(cost) {
@@ -110,7 +120,7 @@ internal fn Timing.checked_cost(self, duration: Count) -> Cost? {
   try (duration - @tolerated).checked_mul(@rate)
 }
 
-// The claims define durations and time costs by these, which use none of the code above.
+// The claims define durations, time costs and periods by these, which use none of the code above.
 
 pub spec fn duration_of(times: [Int]) -> Int {
   if times.is_empty() { 0 } else { times[times.size - 1] - times[0] }
@@ -125,6 +135,24 @@ pub spec fn Timing.cost_ceiling(self, times: [Int]) -> Int {
 
 pub spec fn Timeline.allows(self, start: Int, end: Int) -> Bool {
   0 <= start <= end <= @times.size and duration_of(@times[start..end]) <= @timing.max_duration
+}
+
+// The first period is number 0, and begins at the first item's time.
+pub spec fn period_number_of(times: [Int], at: Int, period: Int) -> Int {
+  require 0 <= at < times.size and period > 0
+
+  // A time that's exactly on a boundary is in the later period.
+  claim times[0] + result * period <= times[at] < times[0] + (result + 1) * period
+
+  (times[at] - times[0]).floor_div(period)
+}
+
+// Whether the items at these two positions share a period. A period of 0 means that there are none.
+pub spec fn are_in_same_period(times: [Int], one: Int, other: Int, period: Int) -> Bool {
+  period > 0
+    and 0 <= one < times.size
+    and 0 <= other < times.size
+    and period_number_of(times, one, period) == period_number_of(times, other, period)
 }
 
 pub spec fn never_falls(numbers: [Int]) -> Bool {

@@ -175,3 +175,64 @@ test "a search's worst time cost has to fit together with the mix's worst cost" 
   expect mix.find_timed("rx", [0, most - 7], timing) fails CostOverflow { length: 2 }
   expect places(mix.find_timed("rx", [0, most - 7], timing, longest: 1)) == [(1, 2, 6)]
 }
+
+test "a period has at most one result, and a skipped window doesn't count toward max_results" {
+  (mix, log, times) = (incident(), "rrxrrxrrx", [0, 1, 2, 10, 11, 12, 100, 101, 102])
+  all = mix.find_timed(log, times, within_30)
+  expect places(all) == [(0, 3, 0), (3, 6, 0), (6, 9, 0)]
+  expect mix.find_timed(log, times, within_30, period: 0) == all
+
+  found = mix.find_timed(log, times, within_30, period: 60)
+  expect places(found) == [(0, 3, 0), (6, 9, 0)]
+  expect mix.find_timed(log, times, within_30, max_results: 2, period: 60) == found
+}
+
+test "a period's result is its best window, and the best still come first" {
+  (mix, times) = (incident(), [0, 1, 40, 41, 42])
+  expect places(mix.find_timed("rxrrx", times, within_30, period: 60)) == [(2, 5, 0)]
+  expect places(mix.find_timed("rxrrx", times, within_30, period: 40)) == [(2, 5, 0), (0, 2, 3)]
+}
+
+test "a time on a boundary is in the later period" {
+  found = incident().find_timed("rrxrrx", [0, 1, 2, 60, 61, 62], within_30, period: 60)
+  expect places(found) == [(0, 3, 0), (3, 6, 0)]
+}
+
+test "a skipped window takes no room from others" {
+  (mix, times) = (incident(), [0, 1, 2, 59, 60, 61])
+  found = mix.find_timed("rrxrrx", times, within_30, period: 60)
+  expect places(found) == [(0, 3, 0), (4, 6, 3)] and found[1].shortages == [one_r]
+  expect places(mix.find_timed("rrxrrx", times, within_30, max_cost: 2, period: 60)) == [(0, 3, 0)]
+}
+
+test "a window belongs to the period of its first item, and may run on into the next" {
+  found = incident().find_timed("prrxrrx", [0, 58, 59, 61, 100, 101, 102], within_30, period: 60)
+  expect places(found) == [(1, 4, 0), (4, 7, 0)] and found[0].duration == 3
+}
+
+test "items that share a time share a period, and no items have no results" {
+  expect places(incident().find_timed("rrxrrx", [0; 6], within_30, period: 1)) == [(0, 3, 0)]
+  expect incident().find_timed("", [], within_30, period: 1).is_empty()
+}
+
+test "the time cost counts in choosing a period's result" {
+  (mix, times) = (incident(), [0, 10, 20, 100, 101, 102])
+  expect places(mix.find_timed("rrxrxr", times, within_30, period: 1000)) == [(0, 3, 0)]
+
+  timing = Timing { max_duration: 30, tolerated: 18, rate: 1 }
+  expect places(mix.find_timed("rrxrxr", times, timing, period: 1000)) == [(3, 6, 0)]
+}
+
+test "periods are counted from the first item's time" {
+  first = each(0, 1, 59, -1, -61, Int.min_value(), most - 120)
+  times = [0, 30, 59, 60, 119, 120].map(time => first + time)
+  found = incident().find_timed("pxxxxx", times, within_30, period: 60)
+  expect places(found) == [(1, 2, 6), (3, 4, 6), (5, 6, 6)]
+}
+
+test "a period may be as short or as long as an Int allows" {
+  (mix, times) = (incident(), [Int.min_value(), -2, -1])
+  expect places(mix.find_timed("xxx", times, within_30, period: 1))
+    == [(0, 1, 6), (1, 2, 6), (2, 3, 6)]
+  expect places(mix.find_timed("xxx", times, within_30, period: most)) == [(0, 1, 6), (2, 3, 6)]
+}
