@@ -179,7 +179,7 @@ test "with huge costs, a search is either refused or scales exactly" (seed: u64)
   }
 }
 
-data TimedSearch { search: Search, times: List<Int>, timing: Timing }
+data TimedSearch { search: Search, times: List<Int>, timing: Timing, period: Int = 0 }
 
 // Most times are equal or close, with a long gap now and then.
 fn random_timed_search(edit rng: random.Rng) -> TimedSearch {
@@ -200,9 +200,15 @@ fn random_timed_search(edit rng: random.Rng) -> TimedSearch {
   TimedSearch { search, times, timing }
 }
 
+// From periods that are shorter than most windows, to ones that outlast the sequence.
+fn TimedSearch.with_random_period(self, edit rng: random.Rng) -> TimedSearch {
+  TimedSearch { ..self, period: 1 + rng.below([3, 12, 100][rng.below(3)]) }
+}
+
 fn TimedSearch.run(self) -> List<TimedStretch<Int>> {
   Search { sequence, shortest, longest, max_cost, max_results, .. } = @search
-  @search.mix().find_timed(sequence, @times, @timing, shortest, longest, max_cost, max_results)
+  @search.mix()
+    .find_timed(sequence, @times, @timing, shortest, longest, max_cost, max_results, @period)
 }
 
 fn TimedSearch.compare(self) -> TimedComparison<Int> {
@@ -256,18 +262,38 @@ fn TimedSearch.qualifying_windows(self) -> List<TimedStretch<Int>> {
   windows
 }
 
+// Steps through the periods, one after another, until one holds this item.
+fn TimedSearch.start_of_period(self, at: Int) -> Int {
+  var start = @times[0]
+  while start + @period <= @times[at] { start += @period }
+  start
+}
+
+fn TimedSearch.choose_slowly(self) -> List<TimedStretch<Int>> {
+  var results = List<TimedStretch<Int>>()
+  for window in @qualifying_windows().sorted_by(each => (each.cost, each.end, -each.start)) {
+    fits = results.all(chosen => chosen.end <= window.start or window.end <= chosen.start)
+    is_skipped = @period > 0
+      and results.any(chosen => @start_of_period(chosen.start) == @start_of_period(window.start))
+    if fits and not is_skipped { results.push(window) }
+  }
+
+  results.first_items(@search.max_results)
+}
+
 test "a timed search agrees with sorting every window and taking those that still fit" (seed: u64) {
   var rng = random.new(seed)
   for _ in 0..10 {
     timed = random_timed_search(edit rng)
-    var expected = List<TimedStretch<Int>>()
-    for window in timed.qualifying_windows().sorted_by(each => (each.cost, each.end, -each.start)) {
-      if expected.all(chosen => chosen.end <= window.start or window.end <= chosen.start) {
-        expected.push(window)
-      }
-    }
+    expect timed.run() == timed.choose_slowly()
+  }
+}
 
-    expect timed.run() == expected.first_items(timed.search.max_results)
+test "a search with a period also skips each window whose period has a result" (seed: u64) {
+  var rng = random.new(seed)
+  for _ in 0..10 {
+    timed = random_timed_search(edit rng).with_random_period(edit rng)
+    expect timed.run() == timed.choose_slowly()
   }
 }
 
@@ -282,12 +308,14 @@ test "a timed comparison agrees with a direct count, however the symbols are shu
 test "adding the same amount to every time changes no answer" (seed: u64, amount: i32) {
   var rng = random.new(seed)
   timed = random_timed_search(edit rng)
+  periodic = timed.with_random_period(edit rng)
   first = timed.times.first() else return
   duration = timed.times[timed.times.size - 1] - first
   for new_first in [first + amount, Int.min_value(), Int.max_value() - duration] {
     shifted = TimedSearch { ..timed, times: timed.times.map(time => time - first + new_first) }
     expect shifted.run() == timed.run()
     expect shifted.compare() == timed.compare()
+    expect TimedSearch { ..periodic, times: shifted.times }.run() == periodic.run()
   }
 }
 
