@@ -5,6 +5,8 @@
 
 must not panic
 
+part contenders
+
 import ./target { Count, Target, are_kinds, counted_cost, includes_required, total_ceiling }
 import ./timeline { Timeline, duration_of, never_falls, period_number_of }
 import ./window { Window }
@@ -60,6 +62,10 @@ pub spec fn Limits.period_of(self, at: Int) -> Int? {
   timeline = try @timeline
   if @period == 0 or not 0 <= at < timeline.times.size { return none }
   period_number_of(timeline.times, at, @period)
+}
+
+pub spec fn Limits.share_period(self, a: Span, b: Span) -> Bool {
+  @period_of(a.start) is not none and @period_of(a.start) == @period_of(b.start)
 }
 
 // Any times are those of a sequence of this size, and no span's whole cost can overflow.
@@ -132,7 +138,7 @@ internal fn best_spans(targets: [Target], kinds: [Int], limits: Limits) -> List<
   claim leaves_nothing_better(result, targets, kinds, limits)
 
   var window = Window.new(targets, kinds, min(limits.longest, kinds.size))
-  var queue = Heap<Span>(), chosen = List<Span>(), filled_periods = Set<Int>()
+  var candidates = List<Span>()
 
   // For each start, the furthest that a span may end.
   var reach = limits.last_ends(kinds.size)
@@ -141,15 +147,16 @@ internal fn best_spans(targets: [Target], kinds: [Int], limits: Limits) -> List<
   for start in 0..kinds.size {
     invariant every other: Span {
       if qualifies(other, targets, kinds, limits) and other.start < start {
-        is_pending(other, queue.items())
+        is_pending(other, candidates)
       }
     }
 
-    if best_from(edit window, start, reach[start], limits) is some(span) {
-      queue.push(span, is_better)
-    }
+    if best_from(edit window, start, reach[start], limits) is some(span) { candidates.push(span) }
   }
 
+  if limits.period > 0 { candidates = limits.contenders(candidates) }
+
+  var queue = Heap.of(candidates, is_better), chosen = List<Span>(), filled_periods = Set<Int>()
   while chosen.size < limits.max_results {
     // Each pass removes a span, or replaces it with one that ends sooner.
     decreases queue.items().sum(queued => queued.end)

@@ -236,3 +236,13 @@ test "a period may be as short or as long as an Int allows" {
     == [(0, 1, 6), (1, 2, 6), (2, 3, 6)]
   expect places(mix.find_timed("xxx", times, within_30, period: most)) == [(0, 1, 6), (2, 3, 6)]
 }
+
+test "a period falls back on its next best window if another period's result cuts into its best" {
+  // The result 1..4 runs on into the second period, and takes the r that 3..5 needs.
+  earlier = incident().find_timed("prxrxx", [0, 58, 59, 60, 61, 119], within_30, period: 60)
+  expect places(earlier) == [(1, 4, 0), (4, 5, 6)]
+
+  // The first period's best is 1..3, which runs on into the result 2..5.
+  later = incident().find_timed("xrxrr", [0, 40, 60, 80, 81], within_30, period: 60)
+  expect places(later) == [(2, 5, 0), (0, 1, 6)]
+}
