@@ -8,12 +8,27 @@ part of search
 // None of these spans from another period overlaps this one, so no such result can cut into it.
 spec fn Limits.is_sheltered(self, span: Span, spans: [Span]) -> Bool {
   every other in spans {
-    if overlap(other, span) { @share_period(other, span) }
+    if overlap(other, span) { @share_period(other.start, span.start) }
+  }
+}
+
+spec fn are_in_order(spans: [Span]) -> Bool {
+  every later in 0..spans.size {
+    every earlier in 0..later { spans[earlier].start < spans[later].start }
   }
 }
 
 // Keeps only the best of each period's sheltered spans, and all of those that aren't sheltered.
 fn Limits.contenders(self, spans: [Span]) -> List<Span> {
+  proved require @period > 0
+    and @timeline is some(timeline)
+    and every span in spans { 0 <= span.start < span.end <= timeline.times.size }
+  proved require are_in_order(spans)
+
+  claim every span in result { spans.has(span) }
+  claim every span in spans { @is_pending(span, result, spans) }
+
+  proof @periods_are_unbroken()
   var kept = List<Span>(), period: Int? = none
 
   // The furthest end so far, and the furthest in the periods before this one.
@@ -22,7 +37,20 @@ fn Limits.contenders(self, spans: [Span]) -> List<Span> {
   // The position in kept of this period's best sheltered span.
   var leader: Int? = none
 
-  for span in spans {
+  for at, span in spans {
+    invariant every each in kept { spans.has(each) }
+    invariant every earlier in spans[..at] { @is_pending(earlier, kept, spans) }
+    invariant every earlier in spans[..at] {
+      earlier.end <= furthest_end
+        and (earlier.end <= shelter_start or @period_of(earlier.start) == period)
+    }
+
+    invariant if leader is some(position) {
+      0 <= position < kept.size
+        and @period_of(kept[position].start) == period
+        and @is_sheltered(kept[position], spans)
+    }
+
     if @period_at(span.start) != period {
       period = @period_at(span.start)
       shelter_start = furthest_end
@@ -41,4 +69,15 @@ fn Limits.contenders(self, spans: [Span]) -> List<Span> {
   }
 
   kept
+}
+
+// An item that's between two of one period is in that period too.
+proof fn Limits.periods_are_unbroken(self) {
+  claim every first: Int, middle: Int, last: Int {
+    if first <= middle <= last
+        and @period_of(first) is not none
+        and @period_of(first) == @period_of(last) {
+      @period_of(middle) == @period_of(first)
+    }
+  }
 }

@@ -237,6 +237,9 @@ pub fn Mix.find(
   spans = search.best_spans(targets, kinds, limits)
   proof @spans_agree(targets, sequence, kinds, limits, spans)
 
+  // Without this step, the proof takes a long search.
+  prove every one: Int, other: Int { not limits.share_period(one, other) }
+
   // The ceiling only grows with the length, so the check above covers each span.
   prove every span in spans { @cost_ceiling(span.end - span.start) <= Int.max_value() }
 

@@ -8,7 +8,7 @@ must terminate
 part proofs/rankings
 
 import ./ingredients { Cost, Count, Ingredient, Mix, Others, TimedStretch, Timing }
-import ./timeline { duration_of }
+import ./timeline { are_in_same_period, duration_of }
 
 // Generic code is only proved for the types that it's used with. So these use the whole package,
 // and the laws below, with each kind of symbol that the README offers.
@@ -34,6 +34,7 @@ pub data Calls<T: Key + Copy> {
   shuffled: List<T>,
   times: List<Int>,
   timing: Timing,
+  period: Count,
 }
 
 fn make<T: Key + Copy>(calls: Calls<T>) {
@@ -42,7 +43,9 @@ fn make<T: Key + Copy>(calls: Calls<T>) {
   mix = Mix<T>.new(ingredients, others)
   _ = mix.find(sequence, shortest, longest, max_cost, max_results)
   _ = mix.compare(shuffled)
-  _ = mix.find_timed(sequence, calls.times, calls.timing, shortest, longest, max_cost, max_results)
+  _ = mix.find_timed(
+    sequence, calls.times, calls.timing, shortest, longest, max_cost, max_results, calls.period,
+  )
   _ = mix.compare_timed(shuffled, calls.times, calls.timing)
 
   // Nothing here needs this law, but without the call it wouldn't be proved for T.
@@ -116,6 +119,7 @@ pub proof fn shuffling_a_timed_result_keeps_its_cost<T: Key + Copy>(mix: Mix<T>,
 
   claim if mix.find_timed(
     sequence, times, timing, calls.shortest, calls.longest, calls.max_cost, calls.max_results,
+    calls.period,
   ) returns found {
     every stretch in found {
       if is_permutation(sequence[stretch.start..stretch.end], shuffled) {
@@ -163,14 +167,14 @@ pub proof fn shifting_the_times_keeps_the_results<T: Key + Copy>(
 ) {
   (sequence, times, timing) = (calls.sequence, calls.times, calls.timing)
   (shortest, longest) = (calls.shortest, calls.longest)
-  (max_cost, max_results) = (calls.max_cost, calls.max_results)
+  (max_cost, max_results, period) = (calls.max_cost, calls.max_results, calls.period)
 
   claim if is_shifted(times, shifted, amount)
       and mix.find_timed(
-        sequence, times, timing, shortest, longest, max_cost, max_results,
+        sequence, times, timing, shortest, longest, max_cost, max_results, period,
       ) returns before {
     mix.find_timed(
-      sequence, shifted, timing, shortest, longest, max_cost, max_results,
+      sequence, shifted, timing, shortest, longest, max_cost, max_results, period,
     ) returns after
       and after.size == before.size
       and every at, stretch in after {
@@ -182,12 +186,12 @@ pub proof fn shifting_the_times_keeps_the_results<T: Key + Copy>(
 
   if is_shifted(times, shifted, amount)
       and mix.find_timed(
-        sequence, times, timing, shortest, longest, max_cost, max_results,
+        sequence, times, timing, shortest, longest, max_cost, max_results, period,
       ) returns before {
     prove timeline.are_valid_times(shifted, sequence.size)
       and duration_of(shifted) == duration_of(times)
     if mix.find_timed(
-      sequence, shifted, timing, shortest, longest, max_cost, max_results,
+      sequence, shifted, timing, shortest, longest, max_cost, max_results, period,
     ) returns after {
       prove every stretch in before {
         stretch.duration == duration_of(shifted[stretch.start..stretch.end])
@@ -197,7 +201,12 @@ pub proof fn shifting_the_times_keeps_the_results<T: Key + Copy>(
         stretch.duration == duration_of(times[stretch.start..stretch.end])
       }
 
-      rankings_agree(before, after, max_results, max(before.size, after.size))
+      prove every one: Int, other: Int {
+        are_in_same_period(shifted, one, other, period)
+          == are_in_same_period(times, one, other, period)
+      }
+
+      rankings_agree(before, after, times, period, max_results, max(before.size, after.size))
     }
   }
 }

@@ -64,14 +64,15 @@ pub spec fn Limits.period_of(self, at: Int) -> Int? {
   period_number_of(timeline.times, at, @period)
 }
 
-pub spec fn Limits.share_period(self, a: Span, b: Span) -> Bool {
-  @period_of(a.start) is not none and @period_of(a.start) == @period_of(b.start)
+pub spec fn Limits.share_period(self, one: Int, other: Int) -> Bool {
+  @period_of(one) is not none and @period_of(one) == @period_of(other)
 }
 
-// Any times are those of a sequence of this size, and no span's whole cost can overflow.
+// Any times are those of a sequence of this size, a period comes with times, and no span's whole
+// cost can overflow.
 pub spec fn Limits.suit(self, targets: [Target], size: Int) -> Bool {
   total_ceiling(targets, min(@longest, size)) + @time_cost_ceiling() <= Int.max_value()
-    and if @timeline is some(timeline) { timeline.times.size == size }
+    and if @timeline is some(timeline) { timeline.times.size == size } else { @period == 0 }
 }
 
 // Whether a span could be a result, and has the cost that a direct count gives.
@@ -104,6 +105,12 @@ pub spec fn is_ranking(spans: [Span]) -> Bool {
   }
 }
 
+pub spec fn Limits.has_one_per_period(self, spans: [Span]) -> Bool {
+  every later in 0..spans.size {
+    every earlier in 0..later { not @share_period(spans[earlier].start, spans[later].start) }
+  }
+}
+
 pub spec fn leaves_nothing_better(
   chosen: [Span],
   targets: [Target],
@@ -112,20 +119,32 @@ pub spec fn leaves_nothing_better(
 ) -> Bool {
   every other: Span {
     if qualifies(other, targets, kinds, limits) {
-      is_displaced(other, chosen)
+      limits.is_displaced(other, chosen)
         or (chosen.size == limits.max_results and every span in chosen { is_as_good(span, other) })
     }
   }
 }
 
 // A span that was chosen counts as displacing itself.
-pub spec fn is_displaced(other: Span, chosen: [Span]) -> Bool {
-  any span in chosen { overlap(span, other) and is_as_good(span, other) }
+pub spec fn Limits.is_displaced(self, other: Span, chosen: [Span]) -> Bool {
+  any span in chosen {
+    (overlap(span, other) or @share_period(span.start, other.start)) and is_as_good(span, other)
+  }
 }
 
-// The search will come back to this span's start before it chooses anything worse.
-spec fn is_pending(other: Span, queued: [Span]) -> Bool {
-  any span in queued { span.start == other.start and is_as_good(span, other) }
+// Before it chooses anything worse, the search will come back to this span's start, or give its
+// period a result.
+spec fn Limits.is_pending(self, other: Span, queued: [Span], candidates: [Span]) -> Bool {
+  any span in queued {
+    is_as_good(span, other)
+      and (span.start == other.start
+        or (@share_period(span.start, other.start) and @is_sheltered(span, candidates)))
+  }
+}
+
+// A start that's searched again only gives a shorter span than its first candidate.
+spec fn is_cut_from(span: Span, candidates: [Span]) -> Bool {
+  any first in candidates { first.start == span.start and span.end <= first.end }
 }
 
 // Returns the best span, then the best that doesn't overlap it or share its period, and so on.
@@ -135,6 +154,7 @@ internal fn best_spans(targets: [Target], kinds: [Int], limits: Limits) -> List<
   claim result.size <= limits.max_results
   claim every span in result { qualifies(span, targets, kinds, limits) }
   claim is_ranking(result)
+  claim limits.has_one_per_period(result)
   claim leaves_nothing_better(result, targets, kinds, limits)
 
   var window = Window.new(targets, kinds, min(limits.longest, kinds.size))
@@ -145,15 +165,21 @@ internal fn best_spans(targets: [Target], kinds: [Int], limits: Limits) -> List<
   spec last_ends = reach
 
   for start in 0..kinds.size {
+    invariant are_in_order(candidates)
+    invariant every span in candidates {
+      qualifies(span, targets, kinds, limits) and span.start < start
+    }
+
     invariant every other: Span {
       if qualifies(other, targets, kinds, limits) and other.start < start {
-        is_pending(other, candidates)
+        any span in candidates { span.start == other.start and is_as_good(span, other) }
       }
     }
 
     if best_from(edit window, start, reach[start], limits) is some(span) { candidates.push(span) }
   }
 
+  spec all_candidates = candidates
   if limits.period > 0 { candidates = limits.contenders(candidates) }
 
   var queue = Heap.of(candidates, is_better), chosen = List<Span>(), filled_periods = Set<Int>()
@@ -175,29 +201,90 @@ internal fn best_spans(targets: [Target], kinds: [Int], limits: Limits) -> List<
     }
 
     invariant every other: Span {
-      if qualifies(other, targets, kinds, limits) and other.end <= reach[other.start] {
-        is_pending(other, queue.items())
+      if qualifies(other, targets, kinds, limits) {
+        limits.is_pending(other, queue.items(), all_candidates)
+          or limits.is_displaced(other, chosen)
       }
     }
 
     invariant every other: Span {
       if qualifies(other, targets, kinds, limits) and other.end > reach[other.start] {
-        is_displaced(other, chosen)
+        any taken in chosen { overlap(taken, other) }
       }
     }
 
+    invariant every queued in queue.items() { is_cut_from(queued, all_candidates) }
+    invariant every taken in chosen { is_cut_from(taken, all_candidates) }
+    invariant limits.has_one_per_period(chosen)
+    invariant every number: Int {
+      filled_periods.has(number) == any taken in chosen { limits.period_of(taken.start) == number }
+    }
+
     span = queue.pop(is_better) else break
+    prove every other: Span {
+      if qualifies(other, targets, kinds, limits) {
+        limits.is_pending(other, queue.items(), all_candidates)
+          or limits.is_pending(other, [span], all_candidates)
+          or limits.is_displaced(other, chosen)
+      }
+    }
+
     period = limits.period_at(span.start)
 
     // Any shorter span from this start is in the same period, so there's no need to search again.
-    if period is some(number) and filled_periods.has(number) { continue }
+    if period is some(number) and filled_periods.has(number) {
+      prove every other: Span {
+        if other.start < other.end and limits.is_pending(other, [span], all_candidates) {
+          limits.is_displaced(other, chosen)
+        }
+      }
+
+      continue
+    }
+
+    prove every taken in chosen { not limits.share_period(taken.start, span.start) }
+    prove if limits.is_sheltered(span, all_candidates) { span.end <= reach[span.start] }
+    prove every other: Span {
+      if qualifies(other, targets, kinds, limits)
+          and is_as_good(span, other)
+          and other.end > reach[other.start] {
+        limits.is_displaced(other, chosen)
+      }
+    }
 
     if span.end <= reach[span.start] {
       reserve(edit reach, span)
       chosen.push(span)
       if period is some(number) { filled_periods.add(number) }
+      prove every other: Span {
+        if other.start < other.end and limits.is_pending(other, [span], all_candidates) {
+          limits.is_displaced(other, chosen)
+        }
+      }
+
+      prove every other: Span {
+        if limits.is_displaced(other, chosen[..chosen.size - 1]) {
+          limits.is_displaced(other, chosen)
+        }
+      }
     } else if best_from(edit window, span.start, reach[span.start], limits) is some(shorter) {
+      prove not limits.is_displaced(shorter, chosen)
+      prove is_as_good(span, shorter)
+      spec rest = queue.items()
       queue.push(shorter, is_better)
+      prove every other: Span {
+        if limits.is_pending(other, rest, all_candidates) {
+          limits.is_pending(other, queue.items(), all_candidates)
+        }
+      }
+
+      prove every other: Span {
+        if qualifies(other, targets, kinds, limits)
+            and other.start == span.start
+            and other.end <= reach[span.start] {
+          limits.is_pending(other, queue.items(), all_candidates)
+        }
+      }
     }
   }
 

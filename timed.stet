@@ -208,6 +208,11 @@ pub fn Mix.find_timed(
     }
   }
 
+  // The search's periods are the ones that the claims above describe.
+  prove every one: Int, other: Int {
+    limits.share_period(one, other) == are_in_same_period(times, one, other, period)
+  }
+
   // The ceiling only grows with the length, so the check above covers each span.
   prove every span in spans { @cost_ceiling(span.end - span.start) <= Int.max_value() }
 

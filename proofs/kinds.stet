@@ -102,7 +102,8 @@ proof fn Mix.spans_agree(
         cost = @cost_of(sequence[start..end]) + limits.time_cost_of(start, end)
         cost > limits.max_cost
           or (any span in spans {
-            span.start < end and start < span.end and is_as_good(span, start, end, cost)
+            ((span.start < end and start < span.end) or limits.share_period(span.start, start))
+              and is_as_good(span, start, end, cost)
           })
           or (spans.size == limits.max_results
             and every span in spans { is_as_good(span, start, end, cost) })

@@ -2,11 +2,12 @@
 
 part of proved
 
-// The stretches are separate, and the best come first.
-spec fn is_ranking<T: Key + Copy>(found: [TimedStretch<T>]) -> Bool {
+// The stretches are separate, no two share a period, and the best come first.
+spec fn is_ranking<T: Key + Copy>(found: [TimedStretch<T>], times: [Int], period: Int) -> Bool {
   every at, later in found {
     every earlier in found[..at] {
       (earlier.end <= later.start or later.end <= earlier.start)
+        and not are_in_same_period(times, earlier.start, later.start, period)
         and earlier.is_as_good_as(later.start, later.end, later.cost)
     }
   }
@@ -15,11 +16,13 @@ spec fn is_ranking<T: Key + Copy>(found: [TimedStretch<T>]) -> Bool {
 spec fn accounts_for<T: Key + Copy>(
   found: [TimedStretch<T>],
   other: TimedStretch<T>,
+  times: [Int],
+  period: Int,
   max_results: Int,
 ) -> Bool {
   (any stretch in found {
-    stretch.start < other.end
-      and other.start < stretch.end
+    ((stretch.start < other.end and other.start < stretch.end)
+        or are_in_same_period(times, stretch.start, other.start, period))
       and stretch.is_as_good_as(other.start, other.end, other.cost)
   })
     or (found.size == max_results
@@ -30,12 +33,15 @@ spec fn accounts_for<T: Key + Copy>(
 proof fn rankings_agree<T: Key + Copy>(
   a: [TimedStretch<T>],
   b: [TimedStretch<T>],
+  times: [Int],
+  period: Int,
   max_results: Int,
   count: Int,
 ) {
-  require is_ranking(a), is_ranking(b), 0 <= count <= max(a.size, b.size) <= max_results
-  require every other in b { accounts_for(a, other, max_results) }
-  require every other in a { accounts_for(b, other, max_results) }
+  require is_ranking(a, times, period), is_ranking(b, times, period)
+  require 0 <= count <= max(a.size, b.size) <= max_results
+  require every other in b { accounts_for(a, other, times, period, max_results) }
+  require every other in a { accounts_for(b, other, times, period, max_results) }
 
   claim count <= a.size
     and count <= b.size
@@ -43,7 +49,7 @@ proof fn rankings_agree<T: Key + Copy>(
 
   if count > 0 {
     last = count - 1
-    rankings_agree(a, b, max_results, last)
+    rankings_agree(a, b, times, period, max_results, last)
 
     // None of the earlier stretches overlaps b's next one, so a's next is at least as good.
     prove if last < b.size {
