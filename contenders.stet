@@ -5,7 +5,7 @@
 
 part of search
 
-// None of these spans from another period overlaps this one, so no such result can cut into it.
+// Only spans of its own period overlap this one, so no other period's result can cut into it.
 spec fn Limits.is_sheltered(self, span: Span, spans: [Span]) -> Bool {
   every other in spans {
     if overlap(other, span) { @share_period(other.start, span.start) }
@@ -38,8 +38,10 @@ fn Limits.contenders(self, spans: [Span]) -> List<Span> {
   var leader: Int? = none
 
   for at, span in spans {
-    invariant every each in kept { spans.has(each) }
+    // A span is only left out for a better one that's sheltered in the same period.
     invariant every earlier in spans[..at] { @is_pending(earlier, kept, spans) }
+
+    invariant every each in kept { spans.has(each) }
     invariant every earlier in spans[..at] {
       earlier.end <= furthest_end
         and (earlier.end <= shelter_start or @period_of(earlier.start) == period)

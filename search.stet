@@ -221,14 +221,6 @@ internal fn best_spans(targets: [Target], kinds: [Int], limits: Limits) -> List<
     }
 
     span = queue.pop(is_better) else break
-    prove every other: Span {
-      if qualifies(other, targets, kinds, limits) {
-        limits.is_pending(other, queue.items(), all_candidates)
-          or limits.is_pending(other, [span], all_candidates)
-          or limits.is_displaced(other, chosen)
-      }
-    }
-
     period = limits.period_at(span.start)
 
     // Any shorter span from this start is in the same period, so there's no need to search again.
@@ -242,46 +234,19 @@ internal fn best_spans(targets: [Target], kinds: [Int], limits: Limits) -> List<
       continue
     }
 
+    // Every result so far is from another period, so none has cut into a sheltered span.
     prove every taken in chosen { not limits.share_period(taken.start, span.start) }
     prove if limits.is_sheltered(span, all_candidates) { span.end <= reach[span.start] }
-    prove every other: Span {
-      if qualifies(other, targets, kinds, limits)
-          and is_as_good(span, other)
-          and other.end > reach[other.start] {
-        limits.is_displaced(other, chosen)
-      }
-    }
 
     if span.end <= reach[span.start] {
       reserve(edit reach, span)
       chosen.push(span)
       if period is some(number) { filled_periods.add(number) }
-      prove every other: Span {
-        if other.start < other.end and limits.is_pending(other, [span], all_candidates) {
-          limits.is_displaced(other, chosen)
-        }
-      }
-
-      prove every other: Span {
-        if limits.is_displaced(other, chosen[..chosen.size - 1]) {
-          limits.is_displaced(other, chosen)
-        }
-      }
     } else if best_from(edit window, span.start, reach[span.start], limits) is some(shorter) {
-      prove not limits.is_displaced(shorter, chosen)
-      prove is_as_good(span, shorter)
       spec rest = queue.items()
       queue.push(shorter, is_better)
       prove every other: Span {
         if limits.is_pending(other, rest, all_candidates) {
-          limits.is_pending(other, queue.items(), all_candidates)
-        }
-      }
-
-      prove every other: Span {
-        if qualifies(other, targets, kinds, limits)
-            and other.start == span.start
-            and other.end <= reach[span.start] {
           limits.is_pending(other, queue.items(), all_candidates)
         }
       }
