@@ -65,6 +65,9 @@ fn make<T: Key + Copy>(calls: Calls<T>) {
 
   // And for shifting a search.
   proof shifting_the_times_keeps_the_results(mix, calls, calls.times, 0)
+
+  // And for the law about periods.
+  proof one_short_spell_cant_fill_the_results(mix, calls)
 }
 
 pub proof fn shuffling_a_window_keeps_its_cost<T: Key + Copy>(
@@ -133,6 +136,27 @@ pub proof fn shuffling_a_timed_result_keeps_its_cost<T: Key + Copy>(mix: Mix<T>,
   order_is_ignored_in_each_window(mix, sequence, shuffled)
   longest = min(calls.longest, sequence.size)
   prove if shuffled.size <= longest { mix.cost_ceiling(shuffled.size) <= mix.cost_ceiling(longest) }
+}
+
+// Wherever the boundaries fall, any three results start more than a period apart, first to last.
+pub proof fn one_short_spell_cant_fill_the_results<T: Key + Copy>(mix: Mix<T>, calls: Calls<T>) {
+  (sequence, times, timing, period) = (calls.sequence, calls.times, calls.timing, calls.period)
+
+  claim if period > 0
+      and mix.find_timed(
+        sequence, times, timing, calls.shortest, calls.longest, calls.max_cost, calls.max_results,
+        period,
+      ) returns found {
+    every first in found {
+      every middle in found {
+        every last in found {
+          if first.start < middle.start < last.start {
+            times[last.start] - times[first.start] > period
+          }
+        }
+      }
+    }
+  }
 }
 
 spec fn is_shifted(times: [Int], shifted: [Int], amount: Int) -> Bool {

@@ -149,6 +149,11 @@ pub spec fn period_number_of(times: [Int], at: Int, period: Int) -> Int {
 
 // Whether the items at these two positions share a period. A period of 0 means that there are none.
 pub spec fn are_in_same_period(times: [Int], one: Int, other: Int, period: Int) -> Bool {
+  // So a period never rules out a window for a result that starts a whole period away.
+  claim if result {
+    times[one] - times[other] < period and times[other] - times[one] < period
+  }
+
   period > 0
     and 0 <= one < times.size
     and 0 <= other < times.size
