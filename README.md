@@ -78,8 +78,8 @@ window that still fits. `longest` may be more than the sequence has.
 Int together.
 
 ## Searching by time
-`mix.find_timed(sequence, times, timing, shortest, longest, max_cost, max_results)` searches as
-`find` does, but only among the windows that don't last too long. The last four arguments are
+`mix.find_timed(sequence, times, timing, shortest, longest, max_cost, max_results, period)` searches
+as `find` does, but only among the windows that don't last too long. The last five arguments are
 optional: `shortest` is then 1, and the others set no limit. This is demo/timed.stet:
 
 ```stet
@@ -100,12 +100,18 @@ fn main() {
   for stretch in incident.find_timed(log, seconds, timing) {
     Console.print("{stretch.start}..{stretch.end} lasts {stretch.duration}, costs {stretch.cost}")
   }
+
+  for stretch in incident.find_timed(log, seconds, timing, period: 600) {
+    Console.print("{stretch.start}..{stretch.end} is the best of its ten minutes")
+  }
 }
 ```
 ```text
 3..6 lasts 2, costs 0
 0..3 lasts 20, costs 2
 7..8 lasts 0, costs 6
+3..6 is the best of its ten minutes
+7..8 is the best of its ten minutes
 ```
 
 `times` has one whole number for each item, in any unit. Times may be negative and may repeat, but
@@ -139,6 +145,21 @@ A comparison's worst time cost is its window's own. A search's is that of `max_d
 whole sequence's duration, whichever is less. Its worst cost still goes by length alone, so by the
 whole sequence if you give no `longest`.
 
+## The best of each hour
+One long spell of trouble can fill a list of results. Give `find_timed` a `period` in the unit of
+your times, such as `period: 3600`, to get at most one result for each period. It's a whole number
+from 0 up, and the default of 0 means no periods.
+
+The first period begins at the first item's time, whatever its symbol, and the others follow with no
+gaps. So they don't follow the clock: a log that starts at 9:20 has hours from 9:20, 10:20 and so
+on. A time exactly on a boundary is in the later period. A window belongs to the period of its first
+item, and may run on into later ones.
+
+The search still takes the best window first, with the same ties, but skips one whose period already
+has a result. A skipped window takes no room from others, and doesn't count toward `max_results`. If
+a better result overlaps a period's best window, the period gets the best one that still fits. A
+period may have no result. It changes no cost and adds no error, and a comparison takes none.
+
 ## Speed
 A search's time usually grows with the sequence's size times the number of lengths. A million items
 at lengths 5 to 20 take under a second. So keep `longest` as small as you can: with no limit on it,
@@ -154,6 +175,10 @@ In a timed search, `max_duration` bounds the work as `longest` does. With no `lo
 items at about 100 to an allowed duration take one or two seconds, even if other items are free and
 a wanted one never occurs. Where a great many items can fall within one allowed duration, give
 `longest` as well.
+
+A search is about as fast with a `period` as without, however short or long it is. Periods that have
+no items take no time or memory. Where every item is a result in a period of its own, a search takes
+about half as long again.
 
 A window is also searched again each time that a better result cuts into it. With many ingredients
 and costs that keep doing so, a search can take many times longer.
@@ -176,12 +201,15 @@ the symbols while the times stay put.
   and none is left out or listed twice. So do the costs. The same goes for `compare`.
 - Results keep to the lengths, `max_cost` and `max_results`. They come cheapest first, and ties are
   broken as described above.
-- A window that qualifies is left out only if it overlaps a better result, or there are already
-  `max_results` better ones. Together with the order, that settles which stretches come back.
+- A window that qualifies is left out only if it overlaps a better result, or a better result
+  belongs to its period, or there are already `max_results` better ones. Together with the order,
+  that settles which stretches come back.
+- With a period, no two results belong to the same one. So of any three results, the last starts
+  more than a period after the first.
 - No timed result lasts longer than `max_duration`. A window that lasts too long is never a result,
   so it never crowds out one that qualifies.
 - Each `duration`, `time_cost` and `is_within_max_duration` is as described above.
-- Adding the same amount to every time changes no result or comparison.
+- Adding the same amount to every time changes no result or comparison, with or without a period.
 - A mix, a search or a comparison is refused in exactly the cases given above, and its error
   names the true cause.
 - Every call ends, and none overflows or panics, unless it runs out of memory.
@@ -195,6 +223,6 @@ in the function that calls the package, as test/importer.sh does. A file with `m
 search or compare, and one with `must terminate` can't search, with or without times, since Stet
 checks those lines without the package's claims. `must only panic explicitly` works.
 
-A negative count, cost or Timing setting is checked at run time where you pass it in, and panics.
-Use `Count.of(n)` or `Cost.of(n)` on a number from outside. Those two, the defaults and the wording
-of errors are only tested. The speeds and sizes above are only measured.
+A negative count, cost, period or Timing setting is checked at run time where you pass it in, and
+panics. Use `Count.of(n)` or `Cost.of(n)` on a number from outside. Those two, the defaults and the
+wording of errors are only tested. The speeds and sizes above are only measured.

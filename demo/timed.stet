@@ -17,4 +17,8 @@ fn main() {
   for stretch in incident.find_timed(log, seconds, timing) {
     Console.print("{stretch.start}..{stretch.end} lasts {stretch.duration}, costs {stretch.cost}")
   }
+
+  for stretch in incident.find_timed(log, seconds, timing, period: 600) {
+    Console.print("{stretch.start}..{stretch.end} is the best of its ten minutes")
+  }
 }

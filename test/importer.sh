@@ -31,7 +31,7 @@ fn first_timed_cost(colors: [Color], times: [Int]) -> Int? {
   mix = Mix<Color>.new([Ingredient { symbols: [:red], wanted: 2, required: 2 }])
   timing = Timing { max_duration: 9, rate: 2 }
   if not mix.compare_timed(colors, times, timing).has_required { return none }
-  mix.find_timed(colors, times, timing).first()?.cost
+  mix.find_timed(colors, times, timing, period: 60).first()?.cost
 }
 
 fn main() {
