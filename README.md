@@ -191,31 +191,32 @@ Each result also takes time for every ingredient, and memory for each one that i
 With 1,000 ingredients, 12,000 results can take 400 MB, so set `max_results` or `max_cost`.
 
 ## What's proved
-These hold for the timed calls too. There, a cost includes the time cost, and shuffling means moving
-the symbols while the times stay put.
+These rules hold with or without times. In a timed call, a cost includes the time cost, and
+shuffling means moving the symbols while the times stay put.
 
-- Shuffling a window's items changes neither its cost nor whether it has the required items. That
-  goes for a search's result too: `compare` gives its items, in any order, the cost that it has.
+- Shuffling a window's items changes neither its cost nor whether it has the required items.
+  Comparing a result's items, in any order, gives the cost that the search reported.
 - Every result includes all the required items, and results never overlap.
-- Each listed shortage, surplus and other symbol agrees exactly with a direct count of the stretch,
-  and none is left out or listed twice. So do the costs. The same goes for `compare`.
-- Results keep to the lengths, `max_cost` and `max_results`. They come cheapest first, and ties are
-  broken as described above.
-- A window that qualifies is left out only if it overlaps a better result, or a better result
-  belongs to its period, or there are already `max_results` better ones. Together with the order,
-  that settles which stretches come back.
-- With a period, no two results belong to the same one. So of any three results, the last starts
-  more than a period after the first.
-- No timed result lasts longer than `max_duration`. A window that lasts too long is never a result,
-  so it never crowds out one that qualifies.
+- In a result or a comparison, each shortage, surplus, other symbol and cost agrees exactly with a
+  direct count of its items. None is left out or listed twice.
 - Each `duration`, `time_cost` and `is_within_max_duration` is as described above.
+- Results keep to the lengths, `max_duration`, `max_cost` and `max_results`. They come cheapest
+  first, and ties are broken as described above.
+- A window that has the required items, and keeps to the lengths, `max_duration` and `max_cost`, is
+  left out only if a better result overlaps it or shares its period, or better results fill
+  `max_results`. So a window that lasts too long, or was skipped, never crowds out another.
+- With a period, no two results belong to the same one. So of any three results, the earliest and
+  the latest start more than a period apart. Two can still be close, on either side of a boundary.
 - Adding the same amount to every time changes no result or comparison, with or without a period.
 - A mix, a search or a comparison is refused in exactly the cases given above, and its error
   names the true cause.
 - Every call ends, and none overflows or panics, unless it runs out of memory.
 
-All of the proofs are checked for symbols of Text, Str, Int and u8, and for one sample variant and
-one sample record.
+The rules take counts, costs, periods and Timing settings to be from 0 up. A negative one panics at
+the line where you pass it in, so check a number from outside with `Count.of(n)` or `Cost.of(n)`.
+
+The proofs cover symbols of Text, Str, Int and u8, and one sample variant and one sample record.
+Other types of symbol run the same code, but these proofs aren't checked for them.
 
 `stet add` still lists 5 guards and 1 loop as unproved, since it doesn't run those proofs. To have
 the last rule proved for your own type of symbol, write `claim never panics` and `claim terminates`
@@ -223,6 +224,5 @@ in the function that calls the package, as test/importer.sh does. A file with `m
 search or compare, and one with `must terminate` can't search, with or without times, since Stet
 checks those lines without the package's claims. `must only panic explicitly` works.
 
-A negative count, cost, period or Timing setting is checked at run time where you pass it in, and
-panics. Use `Count.of(n)` or `Cost.of(n)` on a number from outside. Those two, the defaults and the
-wording of errors are only tested. The speeds and sizes above are only measured.
+`Count.of`, `Cost.of`, the defaults and the wording of errors are only tested. Speed and memory use,
+with or without a period, are only measured.
