@@ -58,3 +58,38 @@ These are documented, so they aren't bugs, but each could hurt a user.
 3. **Is it all right that a burst is slow unless `longest` is given?** With the ticket's mix and
    greatest duration, 39,999 p and then an x, all at one time, take 12 s. A log with coarse times
    could have such a burst.
+
+## 2027-01-08, at 0fde726
+No new bug was found. The review above tried the timed calls, so this one tried the others. The code
+hasn't changed, so the bug above is still open.
+
+### What was tried
+All of it was through a program that imports the package.
+- 36,000 random cases of `Mix.new`, `find` and `compare`, of up to 29 items, against a new slow
+  model in Python. They had many ties, huge counts and costs, empty mixes and logs, and every
+  refusal. All agreed, in each listed difference and in each error's words.
+- Those cases used twelve types of symbol. Six aren't covered by the proofs: Char, i128, a tuple, a
+  list of bytes, and an optional Int and Text. The symbols were easy to confuse, such as none and 0,
+  "" and a NUL, records of ("ab", "") and ("a", "b"), and numbers that differ only above bit 63.
+- Searches of a million items: with a million different symbols, long texts that are nearly alike,
+  multiples of 2^40, an ingredient of 500,000 symbols, the best 20 for 100,000 ingredients, and
+  narrow ranges of lengths from 10 to 500,000. Each took under a second.
+- README.md's figures for memory, which hold for Int symbols. With Text, a whole program took 171 MB
+  where README.md says about 100, and 351 MB where it says about 300.
+
+### For the owner to decide
+These are documented, so they aren't bugs, but each could hurt a user. Settings that aren't given
+are the defaults.
+1. **Is it all right that growing bursts can make a search 40 times slower?** README.md warns that
+   windows are searched again "with many ingredients", but one is enough. Want 10,000 r. The log is
+   "r p" 5,000 times, and then k r's and k p's for each k from 1 to 100, so 20,100 items.
+   `find(log, 1, Int.max_value())` takes 79 s, and 1.9 s with the log reversed. Both give 15,150
+   results. That log was built for the purpose, and it takes a large `wanted`: with 1,000, the times
+   are 0.9 s and 0.4 s. Random logs showed no such effect.
+2. **Should a result need at least one wanted item?** Want one r, and search nine p's at lengths 1
+   to 8. That gives nine results, each a p alone at cost 2. So a caller who sets neither `required`
+   nor `max_cost` finds incidents in a log that has none.
+3. **Is it all right that two incidents can be reported as one that's neither?** Require one a and
+   one b, and search a p b a p b at lengths 2 to 3. The only result is 2..4 at cost 0, the end of
+   the first and the start of the second. 0..3 and 3..6, at cost 1 each, are both left out. NOTES.md
+   says that the cheapest comes first, so counting results can undercount incidents.
