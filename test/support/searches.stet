@@ -65,3 +65,11 @@ pub fn Search.run(self) -> Outcome {
 pub fn Search.check_finds(self, expected: [(Int, Int, Int)]) {
   if @run().places != expected { fail WrongAnswer { search: @name } }
 }
+
+// A slip of the kinds that are tested costs ten times or more, so this leaves room for noise.
+pub fn Search.check_keeps_up_with(self, quick: Outcome) -> Outcome {
+  outcome = @run()
+  allowed = quick.took * 3 + 50ms
+  if outcome.took > allowed { fail TooSlow { search: @name, allowed } }
+  outcome
+}
