@@ -318,12 +318,15 @@ fn best_from(edit window: Window, start: Int, last_end: Size, limits: Limits) ->
 
   if last_end - start < limits.shortest { return none }
 
+  window.move_to(start, start + limits.shortest)
   var best: Span? = none, budget = limits.max_cost
-  for end in start + limits.shortest..last_end + 1 {
+  loop {
+    decreases last_end - window.end
+
     invariant if best is some(span) {
       qualifies(span, targets, kinds, limits)
         and span.start == start
-        and span.end < end
+        and span.end < window.end
         and budget == span.cost - 1
     } else {
       budget == limits.max_cost
@@ -331,12 +334,14 @@ fn best_from(edit window: Window, start: Int, last_end: Size, limits: Limits) ->
 
     // No shorter span from this start is better than the best so far.
     invariant every other: Span {
-      if qualifies(other, targets, kinds, limits) and other.start == start and other.end < end {
+      if qualifies(other, targets, kinds, limits)
+          and other.start == start
+          and other.end < window.end {
         best is some(span) and is_as_good(span, other)
       }
     }
 
-    window.move_to(start, end)
+    end = window.end
 
     // A surplus only grows with the window, so no longer one could be within the budget.
     if window.surplus_cost() > budget {
@@ -350,13 +355,16 @@ fn best_from(edit window: Window, start: Int, last_end: Size, limits: Limits) ->
     }
 
     // Most windows stop here, so a search without times doesn't pay for them.
-    if not window.has_required() or window.cost() > budget { continue }
-
-    cost = window.cost() + limits.time_cost(start, end)
-    if cost <= budget {
-      best = Span { start, end, cost }
-      budget = cost - 1
+    if window.has_required() and window.cost() <= budget {
+      cost = window.cost() + limits.time_cost(start, end)
+      if cost <= budget {
+        best = Span { start, end, cost }
+        budget = cost - 1
+      }
     }
+
+    // Free items at its end never make a window better, so those ends aren't tried.
+    if not window.grow(last_end) { break }
   }
 
   best

@@ -22,11 +22,16 @@ pub type Window {
   pub readonly start: Int,
   pub readonly end: Int,
   totals: Totals,
+  // Free items aren't counted, so that a run of them can be crossed in one step.
   counts: List<Int>,
+  // For each position, the first from there on that doesn't hold a free item.
+  stops: List<Size>,
 }
   claim are_kinds(@targets, @kinds) and ceiling_fits(@targets, @longest)
   claim 0 <= @start <= @end <= @kinds.size and @end - @start <= @longest
-  claim every kind, count in @counts { count == @kinds[@start..@end].count_of(kind) }
+  claim every kind, count in @counts {
+    @targets[kind].is_free() or count == @kinds[@start..@end].count_of(kind)
+  }
   claim adds_up(@totals, @counts, @targets)
 
 spec fn adds_up(totals: Totals, counts: [Int], targets: [Target]) -> Bool {
@@ -55,7 +60,28 @@ internal fn Window.new(targets: [Target], kinds: [Int], longest: Size) -> Window
     unmet: targets.count(target => target.required > 0),
   }
 
-  Window { targets, kinds, longest, start: 0, end: 0, totals, counts: List.filled(targets.size, 0) }
+  counts = List.filled(targets.size, 0)
+  Window {
+    targets,
+    kinds,
+    longest,
+    start: 0,
+    end: 0,
+    totals,
+    counts,
+    stops: stops_in(targets, kinds),
+  }
+}
+
+fn stops_in(targets: [Target], kinds: [Int]) -> List<Size> {
+  proved require are_kinds(targets, kinds)
+
+  var stops: List<Size> = List.filled(kinds.size + 1, kinds.size)
+  for at in reverse 0..kinds.size {
+    stops[at] = if targets[kinds[at]].is_free() { stops[at + 1] } else { at }
+  }
+
+  stops
 }
 
 pub fn Window.cost(self) -> Int {
@@ -78,58 +104,53 @@ pub fn Window.has_required(self) -> Bool {
   @totals.unmet == 0
 }
 
-// Takes one step for each item that enters or leaves. Items leave first, so that on the way the
-// window is never longer than it was or will be. A longer one's cost might not fit an Int.
+// Takes one step for each item that enters or leaves, unless it's free. Items leave first, so that
+// on the way the window is never longer than it was or will be. A longer one's cost might not fit
+// an Int.
 pub fn Window.move_to(edit self, start: Int, end: Int) {
   require 0 <= start <= end <= @kinds.size and end - start <= @longest
 
   claim @start == start and @end == end
   claim @targets == old @targets and @kinds == old @kinds and @longest == old @longest
 
-  for _ in @start..min(start, @end) { @drop_first() }
-  for _ in max(end, @start)..@end { @drop_last() }
+  if @start < start { @move_edge(min(start, @end), @end) }
+  if end < @end { @move_edge(@start, max(end, @start)) }
 
   // An empty window can jump, however far.
   if @start == @end { (@start, @end) = (start, start) }
 
-  for _ in start..@start { @add_previous() }
-  for _ in @end..end { @add_next() }
+  if start < @start { @move_edge(start, @end) }
+  if @end < end { @move_edge(@start, end) }
 }
 
-fn Window.drop_first(edit self) {
-  require @start < @end
+// Takes in the next item that isn't free, along with any free ones before it. If that would take it
+// past last_end, it stays as it is and returns false.
+internal fn Window.grow(edit self, last_end: Int) -> Bool {
+  proved require last_end <= @kinds.size and last_end - @start <= @longest
 
-  claim @start == old @start + 1 and @end == old @end
-
-  recount(edit @totals, edit @counts, @targets, @kinds[@start], -1, @longest)
-  @start += 1
+  next = @stops[@end]
+  if next >= last_end { return false }
+  recount(edit @totals, edit @counts, @targets, @kinds[next], 1, @longest)
+  @end = next + 1
+  true
 }
 
-fn Window.drop_last(edit self) {
-  require @start < @end
+// Moves either the start or the end.
+fn Window.move_edge(edit self, start: Int, end: Int) {
+  proved require 0 <= start <= end <= @kinds.size and end - start <= @longest
+  proved require start == @start or end == @end
 
-  claim @start == old @start and @end == old @end - 1
+  claim @start == start and @end == end
 
-  recount(edit @totals, edit @counts, @targets, @kinds[@end - 1], -1, @longest)
-  @end -= 1
-}
+  (from, to) = if start == @start { (@end, end) } else { (start, @start) }
+  change = if from < to { 1 } else { -1 }
+  var at = @stops[min(from, to)]
+  while at < max(from, to) {
+    recount(edit @totals, edit @counts, @targets, @kinds[at], change, @longest)
+    at = @stops[at + 1]
+  }
 
-fn Window.add_previous(edit self) {
-  proved require @start > 0 and @end - @start < @longest
-
-  claim @start == old @start - 1 and @end == old @end
-
-  recount(edit @totals, edit @counts, @targets, @kinds[@start - 1], 1, @longest)
-  @start -= 1
-}
-
-fn Window.add_next(edit self) {
-  proved require @end < @kinds.size and @end - @start < @longest
-
-  claim @start == old @start and @end == old @end + 1
-
-  recount(edit @totals, edit @counts, @targets, @kinds[@end], 1, @longest)
-  @end += 1
+  (@start, @end) = (start, end)
 }
 
 // Changes one kind's count, and that kind's share of the totals.

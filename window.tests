@@ -1,9 +1,10 @@
-type Kind = Int where 0 <= it < 3
+type Kind = Int where 0 <= it < 4
 
-const three_targets: List<Target> = [
+const four_targets: List<Target> = [
   Target { wanted: 3, required: 2, tolerated: 1, shortage_cost: 2, surplus_cost: 7 },
   Target { wanted: 1, required: 1, tolerated: 0, shortage_cost: 5, surplus_cost: 1 },
   Target { wanted: 0, required: 0, tolerated: 2, shortage_cost: 0, surplus_cost: 3 },
+  Target { wanted: 0, required: 0, tolerated: 1, shortage_cost: 4, surplus_cost: 0 },
 ]
 
 test "wherever a window has been, it agrees with a direct count" (
@@ -11,7 +12,7 @@ test "wherever a window has been, it agrees with a direct count" (
   moves: List<(u8, u8)>,
 ) {
   kinds: List<Int> = items.map(kind => Int(kind))
-  var window = Window.new(three_targets, kinds, kinds.size)
+  var window = Window.new(four_targets, kinds, kinds.size)
   for (from, length) in moves {
     start = Int(from) % (kinds.size + 1)
     end = start + Int(length) % (kinds.size - start + 1)
@@ -34,4 +35,14 @@ test "a window doesn't grow on its way, where that would overflow its cost" {
     window.move_to(start, start + 2)
     expect window.cost() == most
   }
+}
+
+test "a window grows over a run of free items, and the item after it, in one step" {
+  kinds: List<Int> = [1, 3, 3, 3, 0, 0, 3]
+  var window = Window.new(four_targets, kinds, kinds.size)
+  window.move_to(0, 1)
+  expect not window.grow(4) and window.end == 1
+  expect window.grow(7) and window.end == 5 and window.cost() == 4
+  expect window.grow(7) and window.end == 6 and window.cost() == 2
+  expect not window.grow(7) and window.end == 6
 }
