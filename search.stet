@@ -5,7 +5,7 @@
 
 must not panic
 
-part contenders
+part contenders, padding
 
 import ./target { Count, Target, are_kinds, counted_cost, includes_required, total_ceiling }
 import ./timeline { Timeline, duration_of, never_falls, period_number_of }
@@ -176,7 +176,9 @@ internal fn best_spans(targets: [Target], kinds: [Int], limits: Limits) -> List<
       }
     }
 
-    if best_from(edit window, start, reach[start], limits) is some(span) { candidates.push(span) }
+    var last_end = reach[start]
+    if targets[kinds[start]].is_free() { last_end = limits.last_unpadded_end(start, last_end) }
+    if best_from(edit window, start, last_end, limits) is some(span) { candidates.push(span) }
   }
 
   spec all_candidates = candidates

@@ -297,6 +297,29 @@ test "a search with a period also skips each window whose period has a result" (
   }
 }
 
+// Other items cost nothing, and come in runs that make up most of the sequence.
+fn TimedSearch.with_free_runs(self, edit rng: random.Rng) -> TimedSearch {
+  var sparse = copy self, is_in_run = true
+  sparse.search.others.surplus_cost = 0
+  for edit item in sparse.search.sequence {
+    if rng.below(if is_in_run { 4 } else { 2 }) == 0 { is_in_run = not is_in_run }
+    if is_in_run { item = -1 }
+  }
+
+  sparse
+}
+
+test "runs of free items are searched as any others are, with or without a period" (seed: u64) {
+  var rng = random.new(seed)
+  for _ in 0..5 {
+    sparse = random_timed_search(edit rng).with_free_runs(edit rng)
+    expect sparse.run() == sparse.choose_slowly()
+
+    periodic = sparse.with_random_period(edit rng)
+    expect periodic.run() == periodic.choose_slowly()
+  }
+}
+
 test "a timed comparison agrees with a direct count, however the symbols are shuffled" (seed: u64) {
   var rng = random.new(seed)
   timed = random_timed_search(edit rng)

@@ -246,3 +246,10 @@ test "a period falls back on its next best window if another period's result cut
   later = incident().find_timed("xrxrr", [0, 40, 60, 80, 81], within_30, period: 60)
   expect places(later) == [(2, 5, 0), (0, 1, 6)]
 }
+
+test "a free item can begin a result, to put it in a period that has none" {
+  // The second period's result is 4..7, so its r x only gets in behind the first period's p.
+  times = [0, 59, 60, 61, 100, 101, 102]
+  found = incident().find_timed("pprxrrx", times, within_30, period: 60)
+  expect places(found) == [(4, 7, 0), (1, 4, 3)]
+}
