@@ -7,8 +7,9 @@ must not panic
 
 part contenders, padding
 
+import ./room { Room }
 import ./target { Count, Target, are_kinds, counted_cost, includes_required, total_ceiling }
-import ./timeline { Timeline, duration_of, never_falls, period_number_of }
+import ./timeline { Timeline, duration_of, period_number_of }
 import ./window { Window }
 
 pub data Limits {
@@ -159,11 +160,6 @@ internal fn best_spans(targets: [Target], kinds: [Int], limits: Limits) -> List<
 
   var window = Window.new(targets, kinds, min(limits.longest, kinds.size))
   var candidates = List<Span>()
-
-  // For each start, the furthest that a span may end.
-  var reach = limits.last_ends(kinds.size)
-  spec last_ends = reach
-
   for start in 0..kinds.size {
     invariant are_in_order(candidates)
     invariant every span in candidates {
@@ -176,7 +172,7 @@ internal fn best_spans(targets: [Target], kinds: [Int], limits: Limits) -> List<
       }
     }
 
-    var last_end = reach[start]
+    var last_end = limits.last_end(start, kinds.size)
     if targets[kinds[start]].is_free() { last_end = limits.last_unpadded_end(start, last_end) }
     if best_from(edit window, start, last_end, limits) is some(span) { candidates.push(span) }
   }
@@ -185,12 +181,12 @@ internal fn best_spans(targets: [Target], kinds: [Int], limits: Limits) -> List<
   if limits.period > 0 { candidates = limits.contenders(candidates) }
 
   var queue = Heap.of(candidates, is_better), chosen = List<Span>(), filled_periods = Set<Int>()
+  var room = Room.new(kinds.size, limits.shortest)
   while chosen.size < limits.max_results {
     // Each pass removes a span, or replaces it with one that ends sooner.
     decreases queue.items().sum(queued => queued.end)
 
-    invariant never_falls(reach)
-    invariant every start, end in reach { end <= last_ends[start] }
+    invariant room.shortest == limits.shortest and room.is_taken.size == kinds.size
     invariant is_heap(queue.items(), is_better)
     invariant every queued in queue.items() { qualifies(queued, targets, kinds, limits) }
     invariant every taken in chosen { qualifies(taken, targets, kinds, limits) }
@@ -198,20 +194,14 @@ internal fn best_spans(targets: [Target], kinds: [Int], limits: Limits) -> List<
       every queued in queue.items() { is_as_good(taken, queued) }
     }
 
-    invariant every taken in chosen {
-      every start in 0..taken.end { reach[start] <= taken.start }
+    invariant every at, is_taken in room.is_taken {
+      is_taken == any taken in chosen { taken.start <= at < taken.end }
     }
 
     invariant every other: Span {
       if qualifies(other, targets, kinds, limits) {
         limits.is_pending(other, queue.items(), all_candidates)
           or limits.is_displaced(other, chosen)
-      }
-    }
-
-    invariant every other: Span {
-      if qualifies(other, targets, kinds, limits) and other.end > reach[other.start] {
-        any taken in chosen { overlap(taken, other) }
       }
     }
 
@@ -238,13 +228,16 @@ internal fn best_spans(targets: [Target], kinds: [Int], limits: Limits) -> List<
 
     // Every result so far is from another period, so none has cut into a sheltered span.
     prove every taken in chosen { not limits.share_period(taken.start, span.start) }
-    prove if limits.is_sheltered(span, all_candidates) { span.end <= reach[span.start] }
+    prove if limits.is_sheltered(span, all_candidates) { room.is_clear(span.start, span.end) }
 
-    if span.end <= reach[span.start] {
-      reserve(edit reach, span)
+    if not room.fits(span.start) { continue }
+
+    last_end = room.last_end(span.start, span.end)
+    if last_end == span.end {
+      room.reserve(span.start, span.end)
       chosen.push(span)
       if period is some(number) { filled_periods.add(number) }
-    } else if best_from(edit window, span.start, reach[span.start], limits) is some(shorter) {
+    } else if best_from(edit window, span.start, last_end, limits) is some(shorter) {
       spec rest = queue.items()
       queue.push(shorter, is_better)
       prove every other: Span {
@@ -258,22 +251,18 @@ internal fn best_spans(targets: [Target], kinds: [Int], limits: Limits) -> List<
   chosen
 }
 
-// For each start in a sequence of this size, the furthest end that the length and duration allow.
-fn Limits.last_ends(self, size: Size) -> List<Size> {
+// The furthest end that the length and duration allow, from this start in a sequence of this size.
+fn Limits.last_end(self, start: Int, size: Size) -> Size {
+  proved require 0 <= start < size
   proved require if @timeline is some(timeline) { timeline.times.size == size }
 
-  claim result.size == size and never_falls(result)
-  claim every start, last_end in result { last_end <= size and last_end - start <= @longest }
-  claim every start, last_end in result {
-    every end in start + 1..=min(start + @longest, size) {
-      (end <= last_end) == @is_in_time(start, end)
-    }
+  claim result <= size and result - start <= @longest
+  claim every end in start + 1..=min(start + @longest, size) {
+    (end <= result) == @is_in_time(start, end)
   }
 
-  List.filled_by(size, start => {
-    in_time = if @timeline is some(timeline) { timeline.last_end(start) } else { size }
-    start + min(@longest, in_time - start)
-  })
+  in_time = if @timeline is some(timeline) { timeline.last_end(start) } else { size }
+  start + min(@longest, in_time - start)
 }
 
 fn Limits.time_cost(self, start: Int, end: Int) -> Int {
@@ -370,20 +359,4 @@ fn best_from(edit window: Window, start: Int, last_end: Size, limits: Limits) ->
   }
 
   best
-}
-
-// Stops any other span from reaching into this one. An earlier start never reaches further than a
-// later one, so the walk back ends at the first that falls short.
-fn reserve(edit reach: [Size], span: Span) {
-  proved require never_falls(reach) and 0 <= span.start and span.end <= reach.size
-
-  claim never_falls(reach)
-  claim every start, end in reach {
-    end == if start < span.end { min((old reach)[start], span.start) } else { (old reach)[start] }
-  }
-
-  for start in reverse 0..span.end {
-    if reach[start] <= span.start { break }
-    reach[start] = span.start
-  }
 }
