@@ -253,3 +253,16 @@ test "a free item can begin a result, to put it in a period that has none" {
   found = incident().find_timed("pprxrrx", times, within_30, period: 60)
   expect places(found) == [(4, 7, 0), (1, 4, 3)]
 }
+
+test "a result may last exactly as long as the greatest cost pays for" {
+  timing = Timing { max_duration: 3600, tolerated: 5, rate: 2 }
+  expect places(incident().find_timed("rrx", [0, 0, 7], timing, max_cost: 4)) == [(0, 3, 4)]
+  expect incident().find_timed("rrx", [0, 0, 8], timing, max_cost: each(4, 5)).is_empty()
+}
+
+test "a search is refused for a time cost that its greatest cost would rule out" {
+  timing = Timing { max_duration: 1 << 62, rate: 2 }
+  expect incident().find_timed("xx", [0, 1 << 62], timing, max_cost: 10) fails CostOverflow {
+    length: 2,
+  }
+}
