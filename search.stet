@@ -8,14 +8,14 @@ must not panic
 part contenders, padding
 
 import ./room { Room }
-import ./target { Count, Target, are_kinds, counted_cost, includes_required, total_ceiling }
+import ./target { Cost, Count, Target, are_kinds, counted_cost, includes_required, total_ceiling }
 import ./timeline { Timeline, duration_of, period_number_of }
 import ./window { Window }
 
 pub data Limits {
   shortest: Int,
   longest: Int,
-  max_cost: Int,
+  max_cost: Cost,
   max_results: Count,
   // Without one, a span can last any time at no cost.
   timeline: Timeline? = none,
@@ -67,6 +67,11 @@ pub spec fn Limits.period_of(self, at: Int) -> Int? {
 
 pub spec fn Limits.share_period(self, one: Int, other: Int) -> Bool {
   @period_of(one) is not none and @period_of(one) == @period_of(other)
+}
+
+// Whether a span that lasts this long could be a result, if its items cost nothing.
+spec fn Limits.can_afford_time(self, start: Int, end: Int) -> Bool {
+  @is_in_time(start, end) and @time_cost_of(start, end) <= @max_cost
 }
 
 // Any times are those of a sequence of this size, a period comes with times, and no span's whole
@@ -251,14 +256,14 @@ internal fn best_spans(targets: [Target], kinds: [Int], limits: Limits) -> List<
   chosen
 }
 
-// The furthest end that the length and duration allow, from this start in a sequence of this size.
+// The furthest end that the length, the duration and its cost allow, in a sequence of this size.
 fn Limits.last_end(self, start: Int, size: Size) -> Size {
   proved require 0 <= start < size
   proved require if @timeline is some(timeline) { timeline.times.size == size }
 
   claim result <= size and result - start <= @longest
   claim every end in start + 1..=min(start + @longest, size) {
-    (end <= result) == @is_in_time(start, end)
+    (end <= result) == @can_afford_time(start, end)
   }
 
   in_time = if @timeline is some(timeline) { timeline.last_end(start) } else { size }
@@ -291,7 +296,9 @@ fn best_from(edit window: Window, start: Int, last_end: Size, limits: Limits) ->
   proved require 0 <= start and last_end <= window.kinds.size and last_end - start <= limits.longest
   proved require window.longest == min(limits.longest, window.kinds.size)
   proved require limits.suit(window.targets, window.kinds.size)
-  proved require every end in start + 1..=last_end { limits.is_in_time(start, end) }
+
+  // No time is spent on a window whose duration alone rules it out.
+  proved require every end in start + 1..=last_end { limits.can_afford_time(start, end) }
 
   spec targets = old window.targets
   spec kinds = old window.kinds
