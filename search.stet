@@ -266,7 +266,7 @@ fn Limits.last_end(self, start: Int, size: Size) -> Size {
     (end <= result) == @can_afford_time(start, end)
   }
 
-  in_time = if @timeline is some(timeline) { timeline.last_end(start) } else { size }
+  in_time = if @timeline is some(timeline) { timeline.last_end(start, @max_cost) } else { size }
   start + min(@longest, in_time - start)
 }
 

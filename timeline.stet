@@ -88,14 +88,29 @@ internal fn Timeline.cost(self, start: Int, end: Int) -> Int {
   max(@duration(start, end) - @timing.tolerated, 0) * @timing.rate
 }
 
-// The furthest that a window from this start may end without lasting too long.
-internal fn Timeline.last_end(self, start: Int) -> Size {
+// The furthest that a window from this start may end without lasting too long, or being charged
+// more than max_cost for its time.
+internal fn Timeline.last_end(self, start: Int, max_cost: Cost) -> Size {
   proved require 0 <= start < @times.size
 
   claim start < result <= @times.size
-  claim every end in start..=@times.size { (end <= result) == @allows(start, end) }
+  claim every end in start..=@times.size {
+    (end <= result)
+      == (@allows(start, end) and @timing.cost_of(duration_of(@times[start..end])) <= max_cost)
+  }
 
-  start + @times[start..].partition_point(time => time - @times[start] <= @timing.max_duration)
+  longest = @timing.longest_duration(max_cost)
+  start + @times[start..].partition_point(time => time - @times[start] <= longest)
+}
+
+// The greatest duration that's allowed, and that max_cost can pay for.
+fn Timing.longest_duration(self, max_cost: Cost) -> Count {
+  claim every duration in 0..=Int.max_value() {
+    (duration <= result) == (duration <= @max_duration and @cost_of(duration) <= max_cost)
+  }
+
+  if @rate == 0 or max_cost / @rate >= @max_duration - @tolerated { return @max_duration }
+  @tolerated + max_cost / @rate
 }
 
 // How many whole periods lie between the first item and this one. Counting from time 0 instead
