@@ -1,0 +1,58 @@
+// Long windows mustn't make a search slow where it has to go through all of them, as it does when
+// a period or a high limit leaves the limit on results unfilled.
+
+import ingredients { Ingredient, Others, Timing }
+import ./support/searches { Search, WrongAnswer }
+
+const hour = 3_600_000
+
+// Each storm of x's is followed by a quiet spell, and the first storm is twice the size.
+fn storms() -> Search {
+  var log = List<u8>(), times = List<Int>()
+  for k in 0..19 {
+    for i in 0..if k == 0 { 50_000 } else { 25_000 } {
+      log.push('x')
+      times.push(2 * k * hour + i)
+    }
+
+    for i in 0..26_000 {
+      log.push('p')
+      times.push((2 * k + 1) * hour + 100 * i)
+    }
+  }
+
+  Search {
+    name: "the best 20 of the storms",
+    ingredients: [Ingredient { symbols: ['x'], required: 1, surplus_cost: 0 }],
+    others: Others {},
+    log,
+    times,
+    timing: Timing { max_duration: hour },
+    shortest: 25_000,
+    longest: 26_000,
+    max_results: 20,
+  }
+}
+
+fn check_storms() {
+  starts = List.filled_by(19, k => if k == 0 { 0 } else { 25_000 + k * 51_000 })
+  one_each = starts.map(start => (start, start + 25_000, 0))
+  var all = copy one_each
+  all.insert(1, (25_000, 50_000, 0))
+
+  filled = storms()
+  quick = filled.run()
+  if quick.places != all { fail WrongAnswer { search: filled.name } }
+
+  unfilled = Search { ..filled, name: "the best 21 of the storms", max_results: 21 }
+  if unfilled.check_keeps_up_with(quick).places != all {
+    fail WrongAnswer { search: unfilled.name }
+  }
+
+  hourly = Search { ..filled, name: "the best of each hour's storms", period: hour }
+  if hourly.check_keeps_up_with(quick).places != one_each {
+    fail WrongAnswer { search: hourly.name }
+  }
+}
+
+fn main() { check_storms() }
