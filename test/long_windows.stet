@@ -2,7 +2,8 @@
 // a period or a high limit leaves the limit on results unfilled.
 
 import ingredients { Ingredient, Others, Timing }
-import ./support/searches { Search, WrongAnswer }
+import random
+import ./support/searches { Search, WrongAnswer, most }
 
 const hour = 3_600_000
 
@@ -55,4 +56,41 @@ fn check_storms() {
   }
 }
 
-fn main() { check_storms() }
+// Storms cut into the windows that start in the quiet spells between them. Both are mixes of two
+// kinds of item, and none is free.
+fn random_storms(seed: u64) -> Search {
+  var rng = random.new(seed), log = List<u8>()
+  (shortest, slack) = (5000 + rng.below(30_000), 200 + rng.below(500))
+  while log.size < 1_000_000 {
+    for _ in 0..shortest { log.push("rx".bytes[rng.below(2)]) }
+    for _ in 0..shortest + slack { log.push("yp".bytes[rng.below(2)]) }
+  }
+
+  Search {
+    name: "seed {seed}",
+    ingredients: [
+      Ingredient { symbols: ['r'], surplus_cost: 0 },
+      Ingredient { symbols: ['x'], required: rng.below(2), shortage_cost: 2000, surplus_cost: 0 },
+      Ingredient { symbols: ['y'], wanted: rng.below(3) },
+    ],
+    others: Others {},
+    log,
+    times: List.filled_by(log.size, at => at),
+    timing: Timing { max_duration: most },
+    shortest,
+    longest: shortest + slack,
+    period: [0, 1000, 2 * shortest][rng.below(3)],
+  }
+}
+
+// Every window has to be tried just to find the best, and finding the rest shouldn't add much.
+fn check_random_storms(seed: u64) {
+  all = random_storms(seed)
+  best = Search { ..all, name: "seed {seed}, the best one", max_results: 1, period: 0 }
+  _ = all.check_keeps_up_with(best.run())
+}
+
+fn main() {
+  check_storms()
+  for seed in 0..12 { check_random_storms(u64(seed)) }
+}
