@@ -1,5 +1,6 @@
 // A window that slides over a sequence, and updates its cost as each item enters or leaves.
 
+import ./milestones { Milestones }
 import ./target {
   Target, are_kinds, ceiling_fits, counted_cost, counted_surplus_cost, includes_required,
   total_ceiling,
@@ -26,6 +27,7 @@ pub type Window {
   counts: List<Int>,
   // For each position, the first from there on that doesn't hold a free item.
   stops: List<Size>,
+  milestones: Milestones,
 }
   claim are_kinds(@targets, @kinds) and ceiling_fits(@targets, @longest)
   claim 0 <= @start <= @end <= @kinds.size and @end - @start <= @longest
@@ -70,6 +72,7 @@ internal fn Window.new(targets: [Target], kinds: [Int], longest: Size) -> Window
     totals,
     counts,
     stops: stops_in(targets, kinds),
+    milestones: Milestones.new(kinds, targets.size),
   }
 }
 
@@ -113,6 +116,12 @@ pub fn Window.move_to(edit self, start: Int, end: Int) {
   claim @start == start and @end == end
   claim @targets == old @targets and @kinds == old @kinds and @longest == old @longest
 
+  // A long window that has far to go only steps from the milestones nearest its new edges.
+  far = 2 * @milestones.spacing
+  if end - start >= far and (start - @start).abs() + (end - @end).abs() >= far {
+    @jump_between(start.ceil_div(@milestones.spacing), end / @milestones.spacing)
+  }
+
   if @start < start { @move_edge(min(start, @end), @end) }
   if end < @end { @move_edge(@start, max(end, @start)) }
 
@@ -133,6 +142,19 @@ internal fn Window.grow(edit self, last_end: Int) -> Bool {
   recount(edit @totals, edit @counts, @targets, @kinds[next], 1, @longest)
   @end = next + 1
   true
+}
+
+// Moves to the items between two milestones, in one step for each kind.
+fn Window.jump_between(edit self, first: Int, last: Int) {
+  proved require 0 <= first <= last <= @kinds.size / @milestones.spacing
+  proved require (last - first) * @milestones.spacing <= @longest
+
+  for kind in 0..@targets.size {
+    change = @milestones.count_between(first, last, kind) - @counts[kind]
+    recount(edit @totals, edit @counts, @targets, kind, change, @longest)
+  }
+
+  (@start, @end) = (first * @milestones.spacing, last * @milestones.spacing)
 }
 
 // Moves either the start or the end.

@@ -9,9 +9,11 @@ const four_targets: List<Target> = [
 
 test "wherever a window has been, it agrees with a direct count" (
   items: List<Kind>,
-  moves: List<(u8, u8)>,
+  moves: List<(u16, u16)>,
 ) {
-  kinds: List<Int> = items.map(kind => Int(kind))
+  // Repeating the items gives windows that are long enough to jump between milestones.
+  repeats = each(1, 40)
+  kinds: List<Int> = List.filled_by(items.size * repeats, at => Int(items[at / repeats]))
   var window = Window.new(four_targets, kinds, kinds.size)
   for (from, length) in moves {
     start = Int(from) % (kinds.size + 1)
@@ -45,4 +47,16 @@ test "a window grows over a run of free items, and the item after it, in one ste
   expect window.grow(7) and window.end == 5 and window.cost() == 4
   expect window.grow(7) and window.end == 6 and window.cost() == 2
   expect not window.grow(7) and window.end == 6
+}
+
+test "a long window jumps to the same cost as a new one reaches item by item" {
+  kinds: List<Int> = List.filled_by(1000, at => at * at / 7 % 4)
+  var window = Window.new(four_targets, kinds, 400)
+  for (start, end) in [(600, 1000), (0, 400), (481, 641), (79, 241), (560, 721), (161, 559)] {
+    window.move_to(start, end)
+
+    var stepped = Window.new(four_targets, kinds, 400)
+    for at in start..=end { stepped.move_to(start, at) }
+    expect window.cost() == stepped.cost() and window.has_required()
+  }
 }
