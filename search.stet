@@ -187,6 +187,10 @@ internal fn best_spans(targets: [Target], kinds: [Int], limits: Limits) -> List<
 
   var queue = Heap.of(candidates, is_better), chosen = List<Span>(), filled_periods = Set<Int>()
   var room = Room.new(kinds.size, limits.shortest)
+
+  // Results leave most spans no room, and one sweep of the queue is far quicker than popping them
+  // all. But a sweep may find few, so it waits until this many more have been popped.
+  var until_sweep = queue.size / 16
   while chosen.size < limits.max_results {
     // Each pass removes a span, or replaces it with one that ends sooner.
     decreases queue.items().sum(queued => queued.end)
@@ -218,6 +222,16 @@ internal fn best_spans(targets: [Target], kinds: [Int], limits: Limits) -> List<
     }
 
     span = queue.pop(is_better) else break
+    if not room.fits(span.start) {
+      until_sweep -= 1
+      if until_sweep <= 0 {
+        queue.retain(queued => room.fits(queued.start), is_better)
+        until_sweep = queue.size / 4
+      }
+
+      continue
+    }
+
     period = limits.period_at(span.start)
 
     // Any shorter span from this start is in the same period, so there's no need to search again.
@@ -234,8 +248,6 @@ internal fn best_spans(targets: [Target], kinds: [Int], limits: Limits) -> List<
     // Every result so far is from another period, so none has cut into a sheltered span.
     prove every taken in chosen { not limits.share_period(taken.start, span.start) }
     prove if limits.is_sheltered(span, all_candidates) { room.is_clear(span.start, span.end) }
-
-    if not room.fits(span.start) { continue }
 
     last_end = room.last_end(span.start, span.end)
     if last_end == span.end {
