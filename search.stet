@@ -225,7 +225,7 @@ internal fn best_spans(targets: [Target], kinds: [Int], limits: Limits) -> List<
     if not room.fits(span.start) {
       until_sweep -= 1
       if until_sweep <= 0 {
-        queue.retain(queued => room.fits(queued.start), is_better)
+        sweep(edit queue, room)
         until_sweep = queue.size / 4
       }
 
@@ -266,6 +266,14 @@ internal fn best_spans(targets: [Target], kinds: [Int], limits: Limits) -> List<
   }
 
   chosen
+}
+
+// Drops the spans that have no room left, if that's most of them. Otherwise it wouldn't be worth
+// putting the queue in order again.
+fn sweep(edit queue: Heap<Span>, room: Room) {
+  if queue.unordered().count(span => room.fits(span.start)) < queue.size / 2 {
+    queue.retain(span => room.fits(span.start), is_better)
+  }
 }
 
 // The furthest end that the length, the duration and its cost allow, in a sequence of this size.

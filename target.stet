@@ -13,7 +13,8 @@ pub data Target {
 }
 
 // Whether a window is the same with any number of these items, apart from its length and duration.
-pub fn Target.is_free(self) -> Bool { @wanted == 0 and @required == 0 and @surplus_cost == 0 }
+// It's asked of every item, so it makes one test and not three.
+pub fn Target.is_free(self) -> Bool { max(max(@wanted, @required), @surplus_cost) == 0 }
 
 internal fn Target.cost_of_shortage(self, count: Count) -> Int {
   proved require @exact_shortage_cost(count) <= Int.max_value()
