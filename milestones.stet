@@ -9,21 +9,38 @@ pub type Milestones {
   // For each milestone, how many items of each kind come before it.
   counts: List<List<Int>>,
 }
-  claim @spacing >= 1 and @counts.size == @kinds.size / @spacing + 1
+  claim 1 <= @spacing <= Int.max_value() / 2 and @counts.size == @kinds.size / @spacing + 1
   claim every number, before in @counts {
-    before.size == @kind_count
-      and every kind, count in before { count == @kinds[..number * @spacing].count_of(kind) }
+    are_counts_before(before, @kinds, number * @spacing, @kind_count)
   }
+
+spec fn are_counts_before(counts: [Int], kinds: [Int], end: Int, kind_count: Int) -> Bool {
+  0 <= end <= kinds.size
+    and counts.size == kind_count
+    and every kind, count in counts { count == kinds[..end].count_of(kind) }
+}
 
 internal fn Milestones.new(kinds: [Int], kind_count: Size) -> Milestones {
   proved require every kind in kinds { 0 <= kind < kind_count }
+
+  claim result.kinds == kinds and result.kind_count == kind_count
 
   // However many kinds there are, the counts then take about two bytes for each item, or less.
   spacing = 64 + 4 * kind_count
   var counts: List<List<Int>> = [List.filled(kind_count, 0)]
   for number in 0..kinds.size / spacing {
+    invariant counts.size == number + 1
+    invariant every earlier, before in counts {
+      are_counts_before(before, kinds, earlier * spacing, kind_count)
+    }
+
     var next = copy counts[number]
-    for kind in kinds[number * spacing..(number + 1) * spacing] { next[kind] += 1 }
+    for at in number * spacing..(number + 1) * spacing {
+      invariant are_counts_before(next, kinds, at, kind_count)
+
+      next[kinds[at]] += 1
+    }
+
     counts.push(next)
   }
 

@@ -5,12 +5,28 @@
 
 part of search
 
+// With periods, the shorter span may belong to the next one, and be skipped there. This one can
+// then win in its place, unless it runs right through that period, and so overlaps its result.
+spec fn Limits.is_padded(self, span: Span, targets: [Target], kinds: [Int]) -> Bool {
+  next_period = @period_of(span.start + 1)
+  are_free(targets, kinds, span.start, span.start + 1)
+    and span.end - span.start > @shortest
+    and (next_period == @period_of(span.start) or next_period != @period_of(span.end - 1))
+}
+
 // The furthest that a span may end without being padded, if it starts with a free item.
 fn Limits.last_unpadded_end(self, start: Int, last_end: Size) -> Size {
+  proved require 0 <= start
+  proved require if @timeline is some(timeline) { last_end <= timeline.times.size }
+
+  claim min(start + @shortest, last_end) <= result <= last_end
+  claim every last in result..last_end {
+    @period_of(start + 1) == @period_of(start) or @period_of(start + 1) != @period_of(last)
+  }
+
   if last_end - start <= @shortest { return last_end }
 
-  // The last item of a period can win a span that the next period had to skip. That period's result
-  // then comes after the span, so the span ends within that period.
+  proof @periods_are_unbroken()
   var end = start + @shortest
   next_period = @period_at(start + 1)
   if next_period != @period_at(start) {
@@ -18,4 +34,8 @@ fn Limits.last_unpadded_end(self, start: Int, last_end: Size) -> Size {
   }
 
   end
+}
+
+spec fn could_win(span: Span, targets: [Target], kinds: [Int], limits: Limits) -> Bool {
+  qualifies(span, targets, kinds, limits) and not limits.is_padded(span, targets, kinds)
 }

@@ -5,10 +5,12 @@
 
 must not panic
 
-part contenders, padding
+part contenders, padding, proofs/marks, proofs/trimming
 
 import ./room { Room }
-import ./target { Cost, Count, Target, are_kinds, counted_cost, includes_required, total_ceiling }
+import ./target {
+  Cost, Count, Target, are_free, are_kinds, counted_cost, includes_required, total_ceiling,
+}
 import ./timeline { Timeline, duration_of, period_number_of }
 import ./window { Window }
 
@@ -153,6 +155,24 @@ spec fn is_cut_from(span: Span, candidates: [Span]) -> Bool {
   any first in candidates { first.start == span.start and span.end <= first.end }
 }
 
+// So if this span's start is searched again, the next one is no better.
+spec fn beats_shorter_ones(span: Span, targets: [Target], kinds: [Int], limits: Limits) -> Bool {
+  opaque
+  every other: Span {
+    if qualifies(other, targets, kinds, limits)
+        and other.start == span.start
+        and other.end <= span.end {
+      is_as_good(span, other)
+    }
+  }
+}
+
+spec fn are_marked(chosen: [Span], room: Room) -> Bool {
+  every at, is_taken in room.is_taken {
+    is_taken == any span in chosen { span.start <= at < span.end }
+  }
+}
+
 // Returns the best span, then the best that doesn't overlap it or share its period, and so on.
 internal fn best_spans(targets: [Target], kinds: [Int], limits: Limits) -> List<Span> {
   proved require are_kinds(targets, kinds) and limits.suit(targets, kinds.size)
@@ -164,24 +184,7 @@ internal fn best_spans(targets: [Target], kinds: [Int], limits: Limits) -> List<
   claim leaves_nothing_better(result, targets, kinds, limits)
 
   var window = Window.new(targets, kinds, min(limits.longest, kinds.size))
-  var candidates = List<Span>()
-  for start in 0..kinds.size {
-    invariant are_in_order(candidates)
-    invariant every span in candidates {
-      qualifies(span, targets, kinds, limits) and span.start < start
-    }
-
-    invariant every other: Span {
-      if qualifies(other, targets, kinds, limits) and other.start < start {
-        any span in candidates { span.start == other.start and is_as_good(span, other) }
-      }
-    }
-
-    var last_end = limits.last_end(start, kinds.size)
-    if targets[kinds[start]].is_free() { last_end = limits.last_unpadded_end(start, last_end) }
-    if best_from(edit window, start, last_end, limits) is some(span) { candidates.push(span) }
-  }
-
+  var candidates = best_from_each_start(edit window, limits)
   spec all_candidates = candidates
   if limits.period > 0 { candidates = limits.contenders(candidates) }
 
@@ -198,17 +201,15 @@ internal fn best_spans(targets: [Target], kinds: [Int], limits: Limits) -> List<
     invariant room.shortest == limits.shortest and room.is_taken.size == kinds.size
     invariant is_heap(queue.items(), is_better)
     invariant every queued in queue.items() { qualifies(queued, targets, kinds, limits) }
+    invariant every queued in queue.items() { beats_shorter_ones(queued, targets, kinds, limits) }
     invariant every taken in chosen { qualifies(taken, targets, kinds, limits) }
     invariant every taken in chosen {
       every queued in queue.items() { is_as_good(taken, queued) }
     }
 
-    invariant every at, is_taken in room.is_taken {
-      is_taken == any taken in chosen { taken.start <= at < taken.end }
-    }
-
+    invariant is_ranking(chosen) and are_marked(chosen, room)
     invariant every other: Span {
-      if qualifies(other, targets, kinds, limits) {
+      if could_win(other, targets, kinds, limits) {
         limits.is_pending(other, queue.items(), all_candidates)
           or limits.is_displaced(other, chosen)
       }
@@ -221,7 +222,10 @@ internal fn best_spans(targets: [Target], kinds: [Int], limits: Limits) -> List<
       filled_periods.has(number) == any taken in chosen { limits.period_of(taken.start) == number }
     }
 
+    spec waiting = queue.items()
     span = queue.pop(is_better) else break
+    prove every queued in queue.items() { is_as_good(span, queued) }
+    prove every taken in chosen { is_as_good(taken, span) }
     if not room.fits(span.start) {
       until_sweep -= 1
       if until_sweep <= 0 {
@@ -229,6 +233,7 @@ internal fn best_spans(targets: [Target], kinds: [Int], limits: Limits) -> List<
         until_sweep = queue.size / 4
       }
 
+      proof limits.spans_without_room_can_go(waiting, queue.items(), chosen, all_candidates, room)
       continue
     }
 
@@ -249,13 +254,22 @@ internal fn best_spans(targets: [Target], kinds: [Int], limits: Limits) -> List<
     prove every taken in chosen { not limits.share_period(taken.start, span.start) }
     prove if limits.is_sheltered(span, all_candidates) { room.is_clear(span.start, span.end) }
 
+    proof shorter_spans_are_affordable(span, targets, kinds, limits)
     last_end = room.last_end(span.start, span.end)
+    prove last_end == span.end or every other: Span {
+      if other.start == span.start and other.end > last_end and is_as_good(span, other) {
+        limits.is_displaced(other, chosen)
+      }
+    }
+
     if last_end == span.end {
+      proof clear_span_overlaps_none(span, chosen, room)
       room.reserve(span.start, span.end)
       chosen.push(span)
       if period is some(number) { filled_periods.add(number) }
     } else if best_from(edit window, span.start, last_end, limits) is some(shorter) {
       spec rest = queue.items()
+      prove is_as_good(span, shorter) and beats_shorter_ones(shorter, targets, kinds, limits)
       queue.push(shorter, is_better)
       prove every other: Span {
         if limits.is_pending(other, rest, all_candidates) {
@@ -265,14 +279,71 @@ internal fn best_spans(targets: [Target], kinds: [Int], limits: Limits) -> List<
     }
   }
 
+  proof padded_spans_lose_too(chosen, targets, kinds, limits)
   chosen
+}
+
+fn best_from_each_start(edit window: Window, limits: Limits) -> List<Span> {
+  proved require window.longest == min(limits.longest, window.kinds.size)
+  proved require limits.suit(window.targets, window.kinds.size)
+
+  spec targets = old window.targets
+  spec kinds = old window.kinds
+
+  claim window.targets == targets and window.kinds == kinds and window.longest == old window.longest
+  claim are_in_order(result) and every span in result { qualifies(span, targets, kinds, limits) }
+  claim every span in result { beats_shorter_ones(span, targets, kinds, limits) }
+  claim every other: Span {
+    if could_win(other, targets, kinds, limits) {
+      any span in result { span.start == other.start and is_as_good(span, other) }
+    }
+  }
+
+  var candidates = List<Span>()
+  for start in 0..window.kinds.size {
+    invariant are_in_order(candidates)
+    invariant every span in candidates { beats_shorter_ones(span, targets, kinds, limits) }
+    invariant every span in candidates {
+      qualifies(span, targets, kinds, limits) and span.start < start
+    }
+
+    invariant every other: Span {
+      if could_win(other, targets, kinds, limits) and other.start < start {
+        any span in candidates { span.start == other.start and is_as_good(span, other) }
+      }
+    }
+
+    var last_end = limits.last_end(start, window.kinds.size)
+    if window.targets[window.kinds[start]].is_free() {
+      last_end = limits.last_unpadded_end(start, last_end)
+    }
+
+    if best_from(edit window, start, last_end, limits) is some(span) { candidates.push(span) }
+  }
+
+  candidates
 }
 
 // Drops the spans that have no room left, if that's most of them. Otherwise it wouldn't be worth
 // putting the queue in order again.
 fn sweep(edit queue: Heap<Span>, room: Room) {
+  proved require is_heap(queue.items(), is_better)
+  proved require every span in queue.items() { span.end >= 0 }
+
+  spec before = (old queue).items()
+
+  claim is_heap(queue.items(), is_better)
+  claim every span in queue.items() { before.has(span) }
+  claim every span in before {
+    queue.items().has(span) or not room.is_clear(span.start, span.start + room.shortest)
+  }
+
+  claim queue.items().sum(span => span.end) <= before.sum(span => span.end)
+
   if queue.unordered().count(span => room.fits(span.start)) < queue.size / 2 {
-    queue.retain(span => room.fits(span.start), is_better)
+    var spans = replace(edit queue, Heap()).into_list()
+    spans.retain(span => room.fits(span.start))
+    queue = Heap.of(spans, is_better)
   }
 }
 
@@ -339,8 +410,10 @@ fn best_from(edit window: Window, start: Int, last_end: Size, limits: Limits) ->
   window.move_to(start, start + limits.shortest)
   var best: Span? = none, budget = limits.max_cost
   loop {
-    decreases last_end - window.end
+    decreases window.kinds.size - window.end
 
+    invariant window.start == start and start + limits.shortest <= window.end <= last_end
+    invariant window.targets == targets and window.kinds == kinds
     invariant if best is some(span) {
       qualifies(span, targets, kinds, limits)
         and span.start == start
@@ -382,6 +455,16 @@ fn best_from(edit window: Window, start: Int, last_end: Size, limits: Limits) ->
     }
 
     // Free items at its end never make a window better, so those ends aren't tried.
+    prove every other: Span {
+      if qualifies(other, targets, kinds, limits)
+          and other.start == start
+          and are_free(targets, kinds, end, other.end) {
+        best is some(span) and is_as_good(span, other)
+      }
+    } by {
+      trimming_costs_nothing(other, start, end, targets, kinds, limits)
+    }
+
     if not window.grow(last_end) { break }
   }
 

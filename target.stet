@@ -119,3 +119,35 @@ pub proof fn surplus_only_grows(
   // The rest of the longer window's cost can only add to that.
   prove counted_shortage_cost(targets, long) >= 0
 }
+
+pub spec fn are_free(targets: [Target], kinds: [Int], start: Int, end: Int) -> Bool {
+  0 <= start <= end <= kinds.size and every at in start..end {
+    0 <= kinds[at] < targets.size and targets[kinds[at]].is_free()
+  }
+}
+
+// Dropping the free items at either end leaves kinds[from..to], which counts the same.
+pub proof fn free_ends_change_nothing(
+  targets: [Target],
+  kinds: [Int],
+  start: Int,
+  from: Int,
+  to: Int,
+  end: Int,
+) {
+  require from <= to, are_free(targets, kinds, start, from), are_free(targets, kinds, to, end)
+
+  (short, long) = (kinds[from..to], kinds[start..end])
+
+  claim every kind, target in targets {
+    target.is_free() or short.count_of(kind) == long.count_of(kind)
+  }
+
+  claim counted_cost(targets, short) == counted_cost(targets, long)
+  claim includes_required(targets, short) == includes_required(targets, long)
+
+  prove every kind, target in targets {
+    target.is_free()
+      or (kinds[start..from].count_of(kind) == 0 and kinds[to..end].count_of(kind) == 0)
+  }
+}

@@ -2,7 +2,7 @@
 
 import ./milestones { Milestones }
 import ./target {
-  Target, are_kinds, ceiling_fits, counted_cost, counted_surplus_cost, includes_required,
+  Target, are_free, are_kinds, ceiling_fits, counted_cost, counted_surplus_cost, includes_required,
   total_ceiling,
 }
 
@@ -31,10 +31,18 @@ pub type Window {
 }
   claim are_kinds(@targets, @kinds) and ceiling_fits(@targets, @longest)
   claim 0 <= @start <= @end <= @kinds.size and @end - @start <= @longest
-  claim every kind, count in @counts {
-    @targets[kind].is_free() or count == @kinds[@start..@end].count_of(kind)
-  }
   claim adds_up(@totals, @counts, @targets)
+  claim every kind, count in @counts {
+    0 <= count <= @longest
+      and (@targets[kind].is_free() or count == @kinds[@start..@end].count_of(kind))
+  }
+  claim @stops.size == @kinds.size + 1
+  claim every at, stop in @stops { is_stop_after(@targets, @kinds, at, stop) }
+  claim @milestones.kinds == @kinds and @milestones.kind_count == @targets.size
+
+spec fn is_stop_after(targets: [Target], kinds: [Int], at: Int, stop: Int) -> Bool {
+  are_free(targets, kinds, at, stop) and not are_free(targets, kinds, stop, stop + 1)
+}
 
 spec fn adds_up(totals: Totals, counts: [Int], targets: [Target]) -> Bool {
   all = range_list(0, targets.size)
@@ -79,8 +87,13 @@ internal fn Window.new(targets: [Target], kinds: [Int], longest: Size) -> Window
 fn stops_in(targets: [Target], kinds: [Int]) -> List<Size> {
   proved require are_kinds(targets, kinds)
 
+  claim result.size == kinds.size + 1
+  claim every at, stop in result { is_stop_after(targets, kinds, at, stop) }
+
   var stops: List<Size> = List.filled(kinds.size + 1, kinds.size)
   for at in reverse 0..kinds.size {
+    invariant every later in at..=kinds.size { is_stop_after(targets, kinds, later, stops[later]) }
+
     stops[at] = if targets[kinds[at]].is_free() { stops[at + 1] } else { at }
   }
 
@@ -135,9 +148,18 @@ pub fn Window.move_to(edit self, start: Int, end: Int) {
 // Takes in the next item that isn't free, along with any free ones before it. If that would take it
 // past last_end, it stays as it is and returns false.
 internal fn Window.grow(edit self, last_end: Int) -> Bool {
-  proved require last_end <= @kinds.size and last_end - @start <= @longest
+  proved require @end <= last_end <= @kinds.size and last_end - @start <= @longest
+
+  claim @start == old @start
+  claim @targets == old @targets and @kinds == old @kinds and @longest == old @longest
+  claim if result {
+    old @end < @end <= last_end and are_free(@targets, @kinds, old @end, @end - 1)
+  } else {
+    @end == old @end and are_free(@targets, @kinds, @end, last_end)
+  }
 
   next = @stops[@end]
+  proof target.free_ends_change_nothing(@targets, @kinds, @start, @start, @end, next)
   if next >= last_end { return false }
   recount(edit @totals, edit @counts, @targets, @kinds[next], 1, @longest)
   @end = next + 1
@@ -150,6 +172,13 @@ fn Window.jump_between(edit self, first: Int, last: Int) {
   proved require (last - first) * @milestones.spacing <= @longest
 
   for kind in 0..@targets.size {
+    invariant adds_up(@totals, @counts, @targets)
+    invariant every count in @counts { 0 <= count <= @longest }
+    invariant every done in 0..kind {
+      @counts[done]
+        == @kinds[first * @milestones.spacing..last * @milestones.spacing].count_of(done)
+    }
+
     change = @milestones.count_between(first, last, kind) - @counts[kind]
     recount(edit @totals, edit @counts, @targets, kind, change, @longest)
   }
@@ -164,11 +193,45 @@ fn Window.move_edge(edit self, start: Int, end: Int) {
 
   claim @start == start and @end == end
 
-  (from, to) = if start == @start { (@end, end) } else { (start, @start) }
-  change = if from < to { 1 } else { -1 }
-  var at = @stops[min(from, to)]
-  while at < max(from, to) {
+  // The items in from..to enter or leave.
+  (from, to) = if start == @start {
+    (min(end, @end), max(end, @end))
+  } else {
+    (min(start, @start), max(start, @start))
+  }
+
+  change = if end - start > @end - @start { 1 } else { -1 }
+  spec before = @kinds[@start..@end]
+  prove every kind in 0..@targets.size {
+    moved = @kinds[from..to].count_of(kind)
+    @kinds[start..end].count_of(kind)
+      == before.count_of(kind) + if change > 0 { moved } else { -moved }
+  }
+
+  var at = @stops[from]
+  proof target.free_ends_change_nothing(@targets, @kinds, from, from, from, min(at, to))
+  while at < to {
+    decreases @kinds.size - at
+
+    invariant from <= at <= @kinds.size and not are_free(@targets, @kinds, at, at + 1)
+    invariant adds_up(@totals, @counts, @targets)
+    invariant every count in @counts { 0 <= count <= @longest }
+    invariant every kind, count in @counts {
+      moved = @kinds[from..min(at, to)].count_of(kind)
+      @targets[kind].is_free()
+        or count == before.count_of(kind) + if change > 0 { moved } else { -moved }
+    }
+
+    prove @kinds[from..at].count_of(@kinds[at]) < @kinds[from..to].count_of(@kinds[at])
     recount(edit @totals, edit @counts, @targets, @kinds[at], change, @longest)
+    proof target.free_ends_change_nothing(
+      @targets,
+      @kinds,
+      from,
+      from,
+      at + 1,
+      min(@stops[at + 1], to),
+    )
     at = @stops[at + 1]
   }
 

@@ -20,10 +20,13 @@ fn check_filled_with(filler: u8, ingredients: [Ingredient<u8>], length: Int, cos
   expected = List.filled_by(1000, at => ((at + 1) * 1000 - length, (at + 1) * 1000, cost))
   if quick.places != expected { fail WrongAnswer { search: lowered.name } }
 
+  var loose = lowered
   for max_duration in [3600, most] {
-    name = "{Char(filler)} within {max_duration}"
-    loose = Search { ..lowered, name, timing: Timing { max_duration, rate: 1 } }
-    if loose.check_keeps_up_with(quick).places != expected { fail WrongAnswer { search: name } }
+    loose.name = "{Char(filler)} within {max_duration}"
+    loose.timing.max_duration = max_duration
+    if loose.check_keeps_up_with(quick).places != expected {
+      fail WrongAnswer { search: loose.name }
+    }
   }
 }
 
