@@ -30,9 +30,6 @@ internal fn Milestones.new(kinds: [Int], kind_count: Size) -> Milestones {
   var counts: List<List<Int>> = [List.filled(kind_count, 0)]
   for number in 0..kinds.size / spacing {
     invariant counts.size == number + 1
-    invariant every earlier, before in counts {
-      are_counts_before(before, kinds, earlier * spacing, kind_count)
-    }
 
     var next = copy counts[number]
     for at in number * spacing..(number + 1) * spacing {

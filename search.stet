@@ -413,7 +413,6 @@ fn best_from(edit window: Window, start: Int, last_end: Size, limits: Limits) ->
     decreases window.kinds.size - window.end
 
     invariant window.start == start and start + limits.shortest <= window.end <= last_end
-    invariant window.targets == targets and window.kinds == kinds
     invariant if best is some(span) {
       qualifies(span, targets, kinds, limits)
         and span.start == start

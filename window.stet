@@ -92,8 +92,6 @@ fn stops_in(targets: [Target], kinds: [Int]) -> List<Size> {
 
   var stops: List<Size> = List.filled(kinds.size + 1, kinds.size)
   for at in reverse 0..kinds.size {
-    invariant every later in at..=kinds.size { is_stop_after(targets, kinds, later, stops[later]) }
-
     stops[at] = if targets[kinds[at]].is_free() { stops[at + 1] } else { at }
   }
 

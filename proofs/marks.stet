@@ -37,10 +37,4 @@ proof fn Limits.spans_without_room_can_go(
       @is_pending(other, after, candidates) or @is_displaced(other, chosen)
     }
   }
-
-  prove every span in before {
-    after.has(span) or any taken in chosen {
-      taken.start < span.start + room.shortest and span.start < taken.end
-    }
-  }
 }

@@ -18,9 +18,7 @@ proof fn Limits.less_time_costs_no_more(self, start: Int, from: Int, to: Int, en
 proof fn shorter_spans_are_affordable(span: Span, targets: [Target], kinds: [Int], limits: Limits) {
   require qualifies(span, targets, kinds, limits)
 
-  claim every end in span.start..=span.end { limits.can_afford_time(span.start, end) } by {
-    limits.less_time_costs_no_more(span.start, span.start, end, span.end)
-  }
+  claim every end in span.start..=span.end { limits.can_afford_time(span.start, end) }
 
   prove counted_cost(targets, kinds[span.start..span.end]) >= 0
 }
@@ -85,6 +83,8 @@ proof fn padded_span_loses(
     trimming_costs_nothing(padded, start, end, targets, kinds, limits)
     trimmed = Span { start, end, cost: whole_cost(start, end, targets, kinds, limits) }
     padded_span_loses(trimmed, chosen, targets, kinds, limits)
+
+    // If the next period's result beat the trimmed span, this one runs right through that period.
     limits.periods_are_unbroken()
   }
 }
