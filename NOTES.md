@@ -1,10 +1,7 @@
 # Notes
 
 ## Open questions about the spec
-- Should periods follow the clock? The ticket doesn't say where the first one begins, and all of its
-  cases start at time 0. Counting from time 0 would break rule 10, so the first period begins at the
-  first item's time. A log that starts at 9:20 has hours from 9:20, 10:20 and so on. Hours on the
-  clock would need another setting, for where a period begins.
+None.
 
 ## Rules that must always hold
 These hold for timed calls too.
@@ -27,13 +24,14 @@ These hold for timed calls too.
 11. With a period, no two results belong to the same one. A window belongs to the period of its
     first item.
 12. A period rules out a window only in favor of a better result that belongs to the same period.
+13. Neither long runs of other items with no surplus cost, nor durations that my greatest cost rules
+    out, make a search slow.
 
 ## Other rules
 - The cheapest window comes first, even where giving it up would lower the results' total cost.
 - A symbol can't stand in for two ingredients, so such a mix is refused.
 - "Required" is a count, from none up to the wanted count.
-- A search that neither length nor time bounds may be slow. The greatest duration bounds the work as
-  the longest length does: a million items, about 100 to an allowed duration, take seconds.
-- A search is about as fast with a period as without, however short or long the period is.
+- A search with a period may take about as long as the same search with no period and no limit on
+  results.
 - A symbol that's repeated within one ingredient counts as if it were listed once.
 - A mix may have no ingredients. Every item is then one of the others.

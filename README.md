@@ -63,6 +63,12 @@ doesn't overlap that, and so on. A tie goes to the window that ends first, and t
 one. The last two arguments are optional, but without them the results go on down to the poorest
 window that still fits. `longest` may be more than the sequence has.
 
+Counting results can miscount incidents, in two ways:
+- A result needs no wanted item unless you require one or limit the cost. So a log that has no
+  incident can still have results.
+- The cheapest window wins even if it overlaps two dearer ones. If you require an a and a b, the
+  only result in "a p b a p b" is the "b a" in the middle, and both "a p b" are left out.
+
 | A Stretch's | Means |
 |-|-|
 | `start`, `end` | It is `sequence[start..end]` |
@@ -155,6 +161,9 @@ gaps. So they don't follow the clock: a log that starts at 9:20 has hours from 9
 on. A time exactly on a boundary is in the later period. A window belongs to the period of its first
 item, and may run on into later ones.
 
+So trimming a log's start can move every boundary, and change the results all through it, even if
+the items that you cut belong to no ingredient.
+
 The search still takes the best window first, with the same ties, but skips one whose period already
 has a result. A skipped window takes no room from others, and doesn't count toward `max_results`. If
 a better result overlaps a period's best window, the period gets the best one that still fits. A
@@ -162,27 +171,41 @@ period may have no result. It changes no cost and adds no error, and a compariso
 
 ## Speed
 A search's time usually grows with the sequence's size times the number of lengths. A million items
-at lengths 5 to 20 take under a second. So keep `longest` as small as you can: with no limit on it,
-twice the items can take four times as long, so 20,000 can take seconds and a million can take
-hours. That happens where a wanted item is rare or absent, as each window grows to look for it.
+at lengths 5 to 20 take under a second. In a timed search, `max_duration` bounds the work as
+`longest` does. So does `max_cost`, if there's a `rate`: no window is tried that lasts longer than
+it can pay for.
 
-A low `max_cost` helps only where extra items cost something, since a window stops growing once its
-surplus alone costs more than that. It doesn't help over a run of items that are free, whether by a
-`surplus_cost` of 0 or by a large `tolerated`. Only `longest` limits those windows: a million free
-items take about a second with `longest: 100`.
+If other items have a `surplus_cost` of 0, a search crosses a run of them in one step, though they
+still count toward lengths and durations, and are still listed. A million items, of which a thousand
+belong to ingredients, then take under a second, with or without times or a `longest`.
 
-In a timed search, `max_duration` bounds the work as `longest` does. With no `longest`, a million
-items at about 100 to an allowed duration take one or two seconds, even if other items are free and
-a wanted one never occurs. Where a great many items can fall within one allowed duration, give
-`longest` as well.
+A search with a `period` can take about as long as the same search with no period and no
+`max_results`, since a period can leave that limit unfilled. Where every item is a result in a
+period of its own, it takes about half as long again. Periods that have no items take no time or
+memory.
 
-A search is about as fast with a `period` as without, however short or long it is. Periods that have
-no items take no time or memory. Where every item is a result in a period of its own, a search takes
-about half as long again.
+### Searches that are still slow
+Both kinds need a great many items within one window's reach, not counting other items that have no
+surplus cost. The cure for both is to shorten that reach, by a smaller `longest` or `max_duration`,
+or by a `rate` together with a `max_cost`. That leaves out the longer windows, so it can change the
+results.
 
-A window is also searched again each time that a better result cuts into it. With many ingredients
-and costs that keep doing so, a search can take many times longer.
+**Windows that keep growing.** A window grows until its surplus alone costs more than `max_cost`, or
+as much as the best from its start. That can take long where a wanted item is rare or absent, or
+`wanted` is large. With no limit on the reach, twice the items can then take four times as long, so
+20,000 can take seconds and a million can take hours. With a reach of 100, a million take one or two
+seconds. A low `max_cost` helps too, but only where extra items cost something. It doesn't help over
+an ingredient whose `surplus_cost` is 0, or within a large `tolerated`, even that of `Others`. If
+other items should never cost anything, say so by their `surplus_cost`.
 
+**Windows that are searched again and again.** A start is searched again each time that a better
+result cuts into its best window. If results keep doing so, a search can take many times longer, and
+one ingredient is enough for that. Say that you want 10,000 r, with every default. The log is "r p"
+5,000 times, and then k r's and k p's for each k from 1 to 100. With no limit on the length, those
+20,100 items take about a minute, though they take two seconds in reverse. With `longest: 1000` they
+take half a second. A low `max_results` helps much less, and a `max_cost` may hardly help at all.
+
+### Memory
 Memory grows with the sequence's size and with the results, each of which has its own lists. A
 million items and three ingredients take about 100 MB at lengths 5 to 20, and about 300 MB if every
 item is a result. A long list of interchangeable symbols adds nothing to a result.
@@ -218,11 +241,11 @@ the line where you pass it in, so check a number from outside with `Count.of(n)`
 The proofs cover symbols of Text, Str, Int and u8, and one sample variant and one sample record.
 Other types of symbol run the same code, but these proofs aren't checked for them.
 
-`stet add` still lists 5 guards and 1 loop as unproved, since it doesn't run those proofs. To have
+`stet add` still lists 5 guards and 3 loops as unproved, since it doesn't run those proofs. To have
 the last rule proved for your own type of symbol, write `claim never panics` and `claim terminates`
 in the function that calls the package, as test/importer.sh does. A file with `must not panic` can't
 search or compare, and one with `must terminate` can't search, with or without times, since Stet
 checks those lines without the package's claims. `must only panic explicitly` works.
 
-`Count.of`, `Cost.of`, the defaults and the wording of errors are only tested. Speed and memory use,
-with or without a period, are only measured.
+`Count.of`, `Cost.of`, the defaults and the wording of errors are only tested. So is speed, on large
+logs with runs of free items, time costs, long windows and periods. Memory use is only measured.

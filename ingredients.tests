@@ -143,6 +143,17 @@ test "a window that a better one cuts into is tried again at a shorter length" {
   expect places(one_of_each("abc").find("abxcab", 2, 4)) == [(3, 6, 0), (0, 2, 2)]
 }
 
+test "a result needs no wanted item, unless one is required or the cost is limited" {
+  mix = one_of_each("r")
+  expect places(mix.find("pp", 1, 2)) == [(0, 1, 3), (1, 2, 3)]
+  expect mix.find("pp", 1, 2, max_cost: 1).is_empty()
+}
+
+test "the cheapest window wins even if it overlaps two dearer ones" {
+  mix = Mix<u8>.new("ab".bytes.map(letter => Ingredient<u8> { symbols: [letter], required: 1 }))
+  expect places(mix.find("apbapb", 1, 6)) == [(2, 4, 0)]
+}
+
 test "ties go to the window that ends first, and then to the shorter one" {
   mix = one_of_each("ab", Others { surplus_cost: 0 })
   expect places(mix.find("xaxbaxbx", 1, 8, max_cost: 0)) == [(1, 4, 0), (4, 7, 0)]

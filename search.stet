@@ -283,6 +283,7 @@ internal fn best_spans(targets: [Target], kinds: [Int], limits: Limits) -> List<
   chosen
 }
 
+// Returns the best span from each start that has one, in order. Padded spans are left out.
 fn best_from_each_start(edit window: Window, limits: Limits) -> List<Span> {
   proved require window.longest == min(limits.longest, window.kinds.size)
   proved require limits.suit(window.targets, window.kinds.size)

@@ -23,7 +23,7 @@ pub type Window {
   pub readonly start: Int,
   pub readonly end: Int,
   totals: Totals,
-  // Free items aren't counted, so that a run of them can be crossed in one step.
+  // A free kind's count isn't kept up to date, so that a run of them can be crossed in one step.
   counts: List<Int>,
   // For each position, the first from there on that doesn't hold a free item.
   stops: List<Size>,

@@ -49,8 +49,7 @@ fn main() {
     fail WrongAnswer { search: "long windows" }
   }
 
-  // max_cost can't stop these windows from growing, so the README advises a small `longest`. The
-  // noise before a burst is free, but a tie goes to the shorter window.
+  // The noise before a burst is free, but a tie goes to the shorter window.
   free = bursts(1, Others { surplus_cost: 0 }).find(sequence, 1, 100, max_cost: 0)
   if free.map(each => (each.start, each.end, each.cost)) != expected {
     fail WrongAnswer { search: "free others" }

@@ -1,5 +1,5 @@
-// Searches a million items with no longest length, so that only their times bound the work. Other
-// items are free, and a wanted one never occurs.
+// Searches a million items with no longest length, and with times and periods of several shapes.
+// Other items are free, and a wanted one never occurs.
 
 import ingredients { Ingredient, Mix, Others, Timing }
 

@@ -266,3 +266,9 @@ test "a search is refused for a time cost that its greatest cost would rule out"
     length: 2,
   }
 }
+
+test "trimming a log's start can change the results with a period" {
+  (mix, log, times) = (incident(), "prrxrrx", [0, 58, 59, 61, 100, 101, 102])
+  expect mix.find_timed(log, times, within_30, period: 60).size == 2
+  expect mix.find_timed(log[1..], times[1..], within_30, period: 60).size == 1
+}
