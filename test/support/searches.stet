@@ -66,10 +66,13 @@ pub fn Search.check_finds(self, expected: [(Int, Int, Int)]) {
   if @run().places != expected { fail WrongAnswer { search: @name } }
 }
 
-// A slip of the kinds that are tested costs ten times or more, so this leaves room for noise.
+// A busy machine can double one run's processor time, so the best of three counts.
 pub fn Search.check_keeps_up_with(self, quick: Outcome) -> Outcome {
-  outcome = @run()
   allowed = quick.took * 3 + 50ms
-  if outcome.took > allowed { fail TooSlow { search: @name, allowed } }
-  outcome
+  for _ in 0..3 {
+    outcome = @run()
+    if outcome.took <= allowed { return outcome }
+  }
+
+  fail TooSlow { search: @name, allowed }
 }
