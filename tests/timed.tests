@@ -7,6 +7,7 @@ import ingredients {
 
 const most = Int.max_value()
 const within_30 = Timing { max_duration: 30 }
+const one_r = Difference { ingredient: 0, count: 1, cost: 3 }
 
 fn incident() -> Mix<u8> {
   Mix<u8>.new(
@@ -18,9 +19,24 @@ fn incident() -> Mix<u8> {
   )
 }
 
+fn places(found: [TimedStretch<u8>]) -> List<(Int, Int, Int)> {
+  found.map(stretch => (stretch.start, stretch.end, stretch.cost))
+}
+
+// Defaults and wording.
+
 test "no time is tolerated or charged for by default" {
   expect within_30 == Timing { max_duration: 30, tolerated: 0, rate: 0 }
 }
+
+test "each error about times says what's wrong" {
+  expect "{TimeCountMismatch { items: 3, times: 2 }}"
+    == "each item needs one time, but there are 3 items and 2 times"
+  expect "{FallingTime { position: 2 }}" == "the time at position 2 is less than the one before it"
+  expect "{DurationOverflow {}}" == "the first and last times are too far apart to subtract"
+}
+
+// Comparisons.
 
 test "a window that lasts too long is costed in full, in any order" {
   timing = Timing { max_duration: 30, tolerated: 10, rate: 2 }
@@ -73,18 +89,7 @@ test "a comparison's time cost has to fit together with the mix's worst cost" {
   expect incident().compare_timed("rx", [0, most - 7], timing) fails CostOverflow { length: 2 }
 }
 
-test "each error about times says what's wrong" {
-  expect "{TimeCountMismatch { items: 3, times: 2 }}"
-    == "each item needs one time, but there are 3 items and 2 times"
-  expect "{FallingTime { position: 2 }}" == "the time at position 2 is less than the one before it"
-  expect "{DurationOverflow {}}" == "the first and last times are too far apart to subtract"
-}
-
-fn places(found: [TimedStretch<u8>]) -> List<(Int, Int, Int)> {
-  found.map(stretch => (stretch.start, stretch.end, stretch.cost))
-}
-
-const one_r = Difference { ingredient: 0, count: 1, cost: 3 }
+// Searches within a greatest duration.
 
 test "a window may last exactly the greatest duration, and no longer" {
   times = each([0, 10, 30], [-100, -90, -70])
@@ -100,6 +105,28 @@ test "a window that lasts too long doesn't crowd out one that qualifies" {
   expect places(found) == [(1, 4, 0)] and found[0].duration == 2
   expect incident().find("rrxr", 1, 4).map(each => (each.start, each.end)) == [(0, 3)]
 }
+
+test "a window may begin or end among items that share a time" {
+  (times, instant) = ([7; 7], Timing { max_duration: 0 })
+  found = incident().find_timed("rprxxrr", times, instant)
+  expect places(found) == [(0, 4, 0), (4, 7, 0)]
+  expect found[0].others == Map<u8, Int>.of_pairs([('p', 1)])
+  expect places(incident().find_timed("rprxxrr", times, instant, longest: 3))
+    == [(4, 7, 0), (2, 4, 3)]
+}
+
+test "a search of too few items finds nothing" {
+  expect incident().find_timed("", [], Timing { max_duration: most, rate: most }).is_empty()
+  expect incident().find_timed("rx", [0, 1], within_30, shortest: each(3, most)).is_empty()
+}
+
+test "a sequence may last as long as the largest Int" {
+  times = each([0, most], [Int.min_value(), -1])
+  expect places(incident().find_timed("rx", times, within_30)) == [(1, 2, 6)]
+  expect places(incident().find_timed("rx", times, Timing { max_duration: most })) == [(0, 2, 3)]
+}
+
+// Time costs, and the greatest cost.
 
 test "the time cost counts in the ranking, and against max_cost" {
   (mix, times) = (incident(), [0, 10, 20, 100, 101, 102])
@@ -123,19 +150,13 @@ test "a tight window that lacks an item can beat a slow one that has them all" {
   expect (slow[0].duration, slow[0].time_cost) == (10, 5)
 }
 
-test "a window may begin or end among items that share a time" {
-  (times, instant) = ([7; 7], Timing { max_duration: 0 })
-  found = incident().find_timed("rprxxrr", times, instant)
-  expect places(found) == [(0, 4, 0), (4, 7, 0)]
-  expect found[0].others == Map<u8, Int>.of_pairs([('p', 1)])
-  expect places(incident().find_timed("rprxxrr", times, instant, longest: 3))
-    == [(4, 7, 0), (2, 4, 3)]
+test "a result may last exactly as long as the greatest cost pays for" {
+  timing = Timing { max_duration: 3600, tolerated: 5, rate: 2 }
+  expect places(incident().find_timed("rrx", [0, 0, 7], timing, max_cost: 4)) == [(0, 3, 4)]
+  expect incident().find_timed("rrx", [0, 0, 8], timing, max_cost: each(4, 5)).is_empty()
 }
 
-test "a search of too few items finds nothing" {
-  expect incident().find_timed("", [], Timing { max_duration: most, rate: most }).is_empty()
-  expect incident().find_timed("rx", [0, 1], within_30, shortest: each(3, most)).is_empty()
-}
+// Searches that are refused.
 
 test "a search reports the first fault in its arguments" {
   mix = incident()
@@ -155,12 +176,6 @@ test "a search reports the first fault in its arguments" {
   expect mix.find_timed("rx", [-1, most], timing) fails DurationOverflow {}
 }
 
-test "a sequence may last as long as the largest Int" {
-  times = each([0, most], [Int.min_value(), -1])
-  expect places(incident().find_timed("rx", times, within_30)) == [(1, 2, 6)]
-  expect places(incident().find_timed("rx", times, Timing { max_duration: most })) == [(0, 2, 3)]
-}
-
 test "a search's worst time cost is that of the limit or the whole sequence, whichever is less" {
   mix = incident()
   loose = Timing { max_duration: 30, rate: 1 << 62 }
@@ -175,6 +190,52 @@ test "a search's worst time cost has to fit together with the mix's worst cost" 
   expect mix.find_timed("rx", [0, most - 7], timing) fails CostOverflow { length: 2 }
   expect places(mix.find_timed("rx", [0, most - 7], timing, longest: 1)) == [(1, 2, 6)]
 }
+
+test "a search is refused for a time cost that its greatest cost would rule out" {
+  timing = Timing { max_duration: 1 << 62, rate: 2 }
+  expect incident().find_timed("xx", [0, 1 << 62], timing, max_cost: 10) fails CostOverflow {
+    length: 2,
+  }
+}
+
+// Which period a window belongs to.
+
+test "periods are counted from the first item's time" {
+  first = each(0, 1, 59, -1, -61, Int.min_value(), most - 120)
+  times = [0, 30, 59, 60, 119, 120].map(time => first + time)
+  found = incident().find_timed("pxxxxx", times, within_30, period: 60)
+  expect places(found) == [(1, 2, 6), (3, 4, 6), (5, 6, 6)]
+}
+
+test "trimming a log's start can change the results with a period" {
+  (mix, log, times) = (incident(), "prrxrrx", [0, 58, 59, 61, 100, 101, 102])
+  expect mix.find_timed(log, times, within_30, period: 60).size == 2
+  expect mix.find_timed(log[1..], times[1..], within_30, period: 60).size == 1
+}
+
+test "a time on a boundary is in the later period" {
+  found = incident().find_timed("rrxrrx", [0, 1, 2, 60, 61, 62], within_30, period: 60)
+  expect places(found) == [(0, 3, 0), (3, 6, 0)]
+}
+
+test "a window belongs to the period of its first item, and may run on into the next" {
+  found = incident().find_timed("prrxrrx", [0, 58, 59, 61, 100, 101, 102], within_30, period: 60)
+  expect places(found) == [(1, 4, 0), (4, 7, 0)] and found[0].duration == 3
+}
+
+test "items that share a time share a period, and no items have no results" {
+  expect places(incident().find_timed("rrxrrx", [0; 6], within_30, period: 1)) == [(0, 3, 0)]
+  expect incident().find_timed("", [], within_30, period: 1).is_empty()
+}
+
+test "a period may be as short or as long as an Int allows" {
+  (mix, times) = (incident(), [Int.min_value(), -2, -1])
+  expect places(mix.find_timed("xxx", times, within_30, period: 1))
+    == [(0, 1, 6), (1, 2, 6), (2, 3, 6)]
+  expect places(mix.find_timed("xxx", times, within_30, period: most)) == [(0, 1, 6), (2, 3, 6)]
+}
+
+// Choosing each period's result.
 
 test "a period has at most one result, and a skipped window doesn't count toward max_results" {
   (mix, log, times) = (incident(), "rrxrrxrrx", [0, 1, 2, 10, 11, 12, 100, 101, 102])
@@ -193,26 +254,11 @@ test "a period's result is its best window, and the best still come first" {
   expect places(mix.find_timed("rxrrx", times, within_30, period: 40)) == [(2, 5, 0), (0, 2, 3)]
 }
 
-test "a time on a boundary is in the later period" {
-  found = incident().find_timed("rrxrrx", [0, 1, 2, 60, 61, 62], within_30, period: 60)
-  expect places(found) == [(0, 3, 0), (3, 6, 0)]
-}
-
 test "a skipped window takes no room from others" {
   (mix, times) = (incident(), [0, 1, 2, 59, 60, 61])
   found = mix.find_timed("rrxrrx", times, within_30, period: 60)
   expect places(found) == [(0, 3, 0), (4, 6, 3)] and found[1].shortages == [one_r]
   expect places(mix.find_timed("rrxrrx", times, within_30, max_cost: 2, period: 60)) == [(0, 3, 0)]
-}
-
-test "a window belongs to the period of its first item, and may run on into the next" {
-  found = incident().find_timed("prrxrrx", [0, 58, 59, 61, 100, 101, 102], within_30, period: 60)
-  expect places(found) == [(1, 4, 0), (4, 7, 0)] and found[0].duration == 3
-}
-
-test "items that share a time share a period, and no items have no results" {
-  expect places(incident().find_timed("rrxrrx", [0; 6], within_30, period: 1)) == [(0, 3, 0)]
-  expect incident().find_timed("", [], within_30, period: 1).is_empty()
 }
 
 test "the time cost counts in choosing a period's result" {
@@ -221,20 +267,6 @@ test "the time cost counts in choosing a period's result" {
 
   timing = Timing { max_duration: 30, tolerated: 18, rate: 1 }
   expect places(mix.find_timed("rrxrxr", times, timing, period: 1000)) == [(3, 6, 0)]
-}
-
-test "periods are counted from the first item's time" {
-  first = each(0, 1, 59, -1, -61, Int.min_value(), most - 120)
-  times = [0, 30, 59, 60, 119, 120].map(time => first + time)
-  found = incident().find_timed("pxxxxx", times, within_30, period: 60)
-  expect places(found) == [(1, 2, 6), (3, 4, 6), (5, 6, 6)]
-}
-
-test "a period may be as short or as long as an Int allows" {
-  (mix, times) = (incident(), [Int.min_value(), -2, -1])
-  expect places(mix.find_timed("xxx", times, within_30, period: 1))
-    == [(0, 1, 6), (1, 2, 6), (2, 3, 6)]
-  expect places(mix.find_timed("xxx", times, within_30, period: most)) == [(0, 1, 6), (2, 3, 6)]
 }
 
 test "a period falls back on its next best window if another period's result cuts into its best" {
@@ -252,23 +284,4 @@ test "a free item can begin a result, to put it in a period that has none" {
   times = [0, 59, 60, 61, 100, 101, 102]
   found = incident().find_timed("pprxrrx", times, within_30, period: 60)
   expect places(found) == [(4, 7, 0), (1, 4, 3)]
-}
-
-test "a result may last exactly as long as the greatest cost pays for" {
-  timing = Timing { max_duration: 3600, tolerated: 5, rate: 2 }
-  expect places(incident().find_timed("rrx", [0, 0, 7], timing, max_cost: 4)) == [(0, 3, 4)]
-  expect incident().find_timed("rrx", [0, 0, 8], timing, max_cost: each(4, 5)).is_empty()
-}
-
-test "a search is refused for a time cost that its greatest cost would rule out" {
-  timing = Timing { max_duration: 1 << 62, rate: 2 }
-  expect incident().find_timed("xx", [0, 1 << 62], timing, max_cost: 10) fails CostOverflow {
-    length: 2,
-  }
-}
-
-test "trimming a log's start can change the results with a period" {
-  (mix, log, times) = (incident(), "prrxrrx", [0, 58, 59, 61, 100, 101, 102])
-  expect mix.find_timed(log, times, within_30, period: 60).size == 2
-  expect mix.find_timed(log[1..], times[1..], within_30, period: 60).size == 1
 }
