@@ -133,6 +133,47 @@ test "a search returns the cheapest stretch first, and says what each lacks or a
   expect found[1].others == Map<Text, Int>.of_pairs([("ping", 1)])
 }
 
+const two_r_and_an_x: List<Ingredient<u8>> = [
+  Ingredient { symbols: ['r'], wanted: 2, shortage_cost: 3 },
+  Ingredient { symbols: ['x'], required: 1 },
+]
+
+test "an unwanted ingredient with no surplus cost is listed, and doesn't use up others' tolerance" {
+  harmless = Ingredient<u8> { symbols: ['h'], wanted: 0, surplus_cost: 0 }
+  mix = Mix<u8>.new(two_r_and_an_x + [harmless], Others { tolerated: 1, surplus_cost: 5 })
+  found = mix.find("hrhhprxh", 1, Int.max_value())
+  expect places(found) == [(1, 7, 0)]
+  expect found[0].surpluses == [Difference { ingredient: 2, count: 2, cost: 0 }]
+  expect found[0].others == Map<u8, Int>.of_pairs([('p', 1)])
+}
+
+test "a result takes in an unwanted ingredient only if that costs less than the shortage" {
+  cheap = Ingredient<u8> { symbols: ['d'], wanted: 0, surplus_cost: 2 }
+  whole = Mix<u8>.new(two_r_and_an_x + [cheap], Others { surplus_cost: 0 })
+    .find("rdrx", 1, Int.max_value())
+  expect places(whole) == [(0, 4, 2)]
+  expect whole[0].surpluses == [Difference { ingredient: 2, count: 1, cost: 2 }]
+
+  dear = Ingredient { ..cheap, surplus_cost: 3 }
+  cut = Mix<u8>.new(two_r_and_an_x + [dear], Others { surplus_cost: 0 })
+    .find("rdrx", 1, Int.max_value())
+  expect places(cut) == [(2, 4, 3)]
+  expect cut[0].shortages == [Difference { ingredient: 0, count: 1, cost: 3 }]
+}
+
+test "a shortage that costs nothing is still listed, and the required items are still needed" {
+  mix = Mix<u8>.new(
+    [Ingredient { symbols: ['t', 'u'], wanted: 3, required: 2, shortage_cost: 0 }],
+    Others { surplus_cost: 0 },
+  )
+
+  found = mix.find("tpu", 1, Int.max_value())
+  expect places(found) == [(0, 3, 0)]
+  expect found[0].shortages == [Difference { ingredient: 0, count: 1, cost: 0 }]
+  expect found[0].others == Map<u8, Int>.of_pairs([('p', 1)])
+  expect mix.find("tpp", 1, Int.max_value()).is_empty()
+}
+
 test "a cheap window that lacks a required item loses to a costly one that has it" {
   log = events("retry retry retry timeout ping ping ping restart")
   expect places(incident().find(log, 4, 4)) == [(4, 8, 14)]

@@ -150,6 +150,27 @@ test "a tight window that lacks an item can beat a slow one that has them all" {
   expect (slow[0].duration, slow[0].time_cost) == (10, 5)
 }
 
+test "the time cost decides which free items make up the shortest length" {
+  two_r = Difference { ingredient: 0, count: 2, cost: 6 }
+  two_p = Map<u8, Int>.of_pairs([('p', 2)])
+  untimed = incident().find("ppxpp", 3, most)
+  expect untimed.map(each => (each.start, each.end, each.cost)) == [(0, 3, 6)]
+  expect untimed[0].shortages == [two_r] and untimed[0].others == two_p
+
+  timing = Timing { max_duration: 30, rate: 1 }
+  timed = incident().find_timed("ppxpp", [0, 10, 20, 21, 22], timing, shortest: 3)
+  expect places(timed) == [(2, 5, 8)] and (timed[0].duration, timed[0].time_cost) == (2, 2)
+  expect timed[0].shortages == [two_r] and timed[0].others == two_p
+}
+
+test "the greatest duration still holds where a longer one is tolerated" {
+  timing = Timing { max_duration: 10, tolerated: 100, rate: 7 }
+  expect places(incident().find_timed("rrx", [1, 5, 11], timing, max_cost: 3)) == [(0, 3, 0)]
+
+  cut = incident().find_timed("rrx", [0, 5, 11], timing, max_cost: 3)
+  expect places(cut) == [(1, 3, 3)] and (cut[0].duration, cut[0].time_cost) == (6, 0)
+}
+
 test "a result may last exactly as long as the greatest cost pays for" {
   timing = Timing { max_duration: 3600, tolerated: 5, rate: 2 }
   expect places(incident().find_timed("rrx", [0, 0, 7], timing, max_cost: 4)) == [(0, 3, 4)]
@@ -174,6 +195,14 @@ test "a search reports the first fault in its arguments" {
   expect mix.find_timed("rrxr", [5, 5, 4, 3], timing) fails FallingTime { position: 2 }
   expect mix.find_timed("rrx", [-1, -2, most], timing) fails FallingTime { position: 1 }
   expect mix.find_timed("rx", [-1, most], timing) fails DurationOverflow {}
+}
+
+test "a search for no results finds none, but is still refused for a falling time" {
+  mix = incident()
+  expect mix.find_timed("rrx", [0, 1, 2], within_30, max_results: 0, period: 60).is_empty()
+  expect mix.find_timed("rrx", [0, 2, 1], within_30, max_results: 0, period: 60) fails FallingTime {
+    position: 2,
+  }
 }
 
 test "a search's worst time cost is that of the limit or the whole sequence, whichever is less" {
