@@ -3,7 +3,7 @@
 
 import ingredients { Ingredient, Others, Timing }
 import random
-import ./support/searches { Search, WrongAnswer, most }
+import ./support/searches { Search, most }
 
 const hour = 3_600_000
 
@@ -43,17 +43,13 @@ fn check_storms() {
 
   filled = storms()
   quick = filled.run()
-  if quick.places != all { fail WrongAnswer { search: filled.name } }
+  quick.check_places(all)
 
   unfilled = Search { ..filled, name: "the best 21 of the storms", max_results: 21 }
-  if unfilled.check_keeps_up_with(quick).places != all {
-    fail WrongAnswer { search: unfilled.name }
-  }
+  unfilled.check_keeps_up_with(quick).check_places(all)
 
   hourly = Search { ..filled, name: "the best of each hour's storms", period: hour }
-  if hourly.check_keeps_up_with(quick).places != one_each {
-    fail WrongAnswer { search: hourly.name }
-  }
+  hourly.check_keeps_up_with(quick).check_places(one_each)
 }
 
 // Storms cut into the windows that start in the quiet spells between them. Both are mixes of two

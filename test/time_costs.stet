@@ -1,7 +1,7 @@
 // Durations that the greatest cost rules out mustn't make a search slow.
 
 import ingredients { Ingredient, Timing }
-import ./support/searches { Search, WrongAnswer, incident, most }
+import ./support/searches { Search, incident, most }
 
 const item_count = 1_000_000
 
@@ -18,15 +18,13 @@ fn check_filled_with(filler: u8, ingredients: [Ingredient<u8>], length: Int, cos
 
   quick = lowered.run()
   expected = List.filled_by(1000, at => ((at + 1) * 1000 - length, (at + 1) * 1000, cost))
-  if quick.places != expected { fail WrongAnswer { search: lowered.name } }
+  quick.check_places(expected)
 
   var loose = lowered
   for max_duration in [3600, most] {
     loose.name = "{Char(filler)} within {max_duration}"
     loose.timing.max_duration = max_duration
-    if loose.check_keeps_up_with(quick).places != expected {
-      fail WrongAnswer { search: loose.name }
-    }
+    loose.check_keeps_up_with(quick).check_places(expected)
   }
 }
 

@@ -1,4 +1,4 @@
-// Runs the searches that the scripts time, and stops any that takes 10 seconds.
+// Runs and checks the scripts' searches, and stops any that takes 10 seconds of processor time.
 
 import ingredients { Ingredient, Mix, Others, Timing }
 import tasks
@@ -27,10 +27,10 @@ pub data Search {
 }
 
 // Each place is a result's start, end and cost.
-pub data Outcome { places: List<(Int, Int, Int)>, took: Duration }
+pub data Outcome { search: Text, places: List<(Int, Int, Int)>, took: Duration }
 
-pub data WrongAnswer { search: Text }
-pub data TooSlow { search: Text, allowed: Duration }
+data WrongAnswer { search: Text }
+data TooSlow { search: Text, allowed: Duration }
 
 // The scripts run side by side, so only processor time says how much work a search did.
 fn processor_time() -> Duration {
@@ -59,12 +59,14 @@ pub fn Search.run(self) -> Outcome {
 
   took = processor_time() - began
   Console.print("{@name}: {places.size} results in {took}")
-  Outcome { places, took }
+  Outcome { search: @name, places, took }
 }
 
-pub fn Search.check_finds(self, expected: [(Int, Int, Int)]) {
-  if @run().places != expected { fail WrongAnswer { search: @name } }
+pub fn Outcome.check_places(self, expected: [(Int, Int, Int)]) {
+  if @places != expected { fail WrongAnswer { search: @search } }
 }
+
+pub fn Search.check_finds(self, expected: [(Int, Int, Int)]) { @run().check_places(expected) }
 
 // A busy machine can double one run's processor time, so the best of three counts.
 pub fn Search.check_keeps_up_with(self, quick: Outcome) -> Outcome {
