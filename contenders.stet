@@ -1,7 +1,8 @@
 // Leaves out the spans that can't be their period's result, before any is queued.
 //
-// Long periods may give fewer results than max_results, and then a search only ends when its queue
-// is empty. With every start in the queue, that takes two or three times as long.
+// A search that can't fill max_results only ends when its queue is empty. A sweep shortens the
+// queue too, but only by the spans that have no room. A long period's one result leaves room for
+// most of that period's other spans, so without this they would each have to be popped.
 
 part of search
 
@@ -29,7 +30,7 @@ fn Limits.contenders(self, spans: [Span]) -> List<Span> {
   claim every span in spans { @is_pending(span, result, spans) }
 
   proof @periods_are_unbroken()
-  var kept = List<Span>(), period: Int? = none
+  var kept = List<Span>(), period_number: Int? = none
 
   // The furthest end so far, and the furthest in the periods before this one.
   var furthest_end = 0, shelter_start = 0
@@ -44,23 +45,23 @@ fn Limits.contenders(self, spans: [Span]) -> List<Span> {
     invariant every each in kept { spans.has(each) }
     invariant every earlier in spans[..at] {
       earlier.end <= furthest_end
-        and (earlier.end <= shelter_start or @period_of(earlier.start) == period)
+        and (earlier.end <= shelter_start or @period_number_of(earlier.start) == period_number)
     }
 
     invariant if leader is some(position) {
       0 <= position < kept.size
-        and @period_of(kept[position].start) == period
+        and @period_number_of(kept[position].start) == period_number
         and @is_sheltered(kept[position], spans)
     }
 
-    if @period_at(span.start) != period {
-      period = @period_at(span.start)
+    if @period_number(span.start) != period_number {
+      period_number = @period_number(span.start)
       shelter_start = furthest_end
       leader = none
     }
 
     furthest_end = max(furthest_end, span.end)
-    if span.start < shelter_start or @period_at(span.end - 1) != period {
+    if span.start < shelter_start or @period_number(span.end - 1) != period_number {
       kept.push(span)
     } else if leader is some(position) {
       if is_better(span, kept[position]) { kept[position] = span }
@@ -77,9 +78,9 @@ fn Limits.contenders(self, spans: [Span]) -> List<Span> {
 proof fn Limits.periods_are_unbroken(self) {
   claim every first: Int, middle: Int, last: Int {
     if first <= middle <= last
-        and @period_of(first) is not none
-        and @period_of(first) == @period_of(last) {
-      @period_of(middle) == @period_of(first)
+        and @period_number_of(first) is not none
+        and @period_number_of(first) == @period_number_of(last) {
+      @period_number_of(middle) == @period_number_of(first)
     }
   }
 }

@@ -46,7 +46,7 @@ internal fn Room.fits(self, start: Int) -> Bool {
 }
 
 // How far a span that fits here can go toward this end, before it meets a result.
-internal fn Room.last_end(self, start: Int, end: Int) -> Size {
+internal fn Room.last_clear_end(self, start: Int, end: Int) -> Size {
   proved require @is_clear(start, start + @shortest) and start + @shortest <= end <= @is_taken.size
 
   claim start + @shortest <= result <= end and @is_clear(start, result)

@@ -12,6 +12,6 @@ test "the room from each start is what a direct look finds" (spans: List<(u8, u8
     var end = start
     while end < size and not taken.has(end) { end += 1 }
     expect room.fits(start) == (end - start >= shortest)
-    if room.fits(start) { expect room.last_end(start, size) == end }
+    if room.fits(start) { expect room.last_clear_end(start, size) == end }
   }
 }

@@ -60,7 +60,7 @@ pub spec fn Limits.time_cost_ceiling(self) -> Int {
   timeline.timing.cost_ceiling(timeline.times)
 }
 
-pub spec fn Limits.period_of(self, at: Int) -> Int? {
+pub spec fn Limits.period_number_of(self, at: Int) -> Int? {
   opaque
   timeline = try @timeline
   if @period == 0 or not 0 <= at < timeline.times.size { return none }
@@ -68,7 +68,7 @@ pub spec fn Limits.period_of(self, at: Int) -> Int? {
 }
 
 pub spec fn Limits.share_period(self, one: Int, other: Int) -> Bool {
-  @period_of(one) is not none and @period_of(one) == @period_of(other)
+  @period_number_of(one) is not none and @period_number_of(one) == @period_number_of(other)
 }
 
 // Whether a span that lasts this long could be a result, if its items cost nothing.
@@ -219,7 +219,8 @@ internal fn best_spans(targets: [Target], kinds: [Int], limits: Limits) -> List<
     invariant every taken in chosen { is_cut_from(taken, all_candidates) }
     invariant limits.has_one_per_period(chosen)
     invariant every number: Int {
-      filled_periods.has(number) == any taken in chosen { limits.period_of(taken.start) == number }
+      filled_periods.has(number)
+        == any taken in chosen { limits.period_number_of(taken.start) == number }
     }
 
     spec waiting = queue.items()
@@ -237,10 +238,10 @@ internal fn best_spans(targets: [Target], kinds: [Int], limits: Limits) -> List<
       continue
     }
 
-    period = limits.period_at(span.start)
+    period_number = limits.period_number(span.start)
 
     // Any shorter span from this start is in the same period, so there's no need to search again.
-    if period is some(number) and filled_periods.has(number) {
+    if period_number is some(number) and filled_periods.has(number) {
       prove every other: Span {
         if other.start < other.end and limits.is_pending(other, [span], all_candidates) {
           limits.is_displaced(other, chosen)
@@ -255,7 +256,7 @@ internal fn best_spans(targets: [Target], kinds: [Int], limits: Limits) -> List<
     prove if limits.is_sheltered(span, all_candidates) { room.is_clear(span.start, span.end) }
 
     proof shorter_spans_are_affordable(span, targets, kinds, limits)
-    last_end = room.last_end(span.start, span.end)
+    last_end = room.last_clear_end(span.start, span.end)
     prove last_end == span.end or every other: Span {
       if other.start == span.start and other.end > last_end and is_as_good(span, other) {
         limits.is_displaced(other, chosen)
@@ -266,7 +267,7 @@ internal fn best_spans(targets: [Target], kinds: [Int], limits: Limits) -> List<
       proof clear_span_overlaps_none(span, chosen, room)
       room.reserve(span.start, span.end)
       chosen.push(span)
-      if period is some(number) { filled_periods.add(number) }
+      if period_number is some(number) { filled_periods.add(number) }
     } else if best_from(edit window, span.start, last_end, limits) is some(shorter) {
       spec rest = queue.items()
       prove is_as_good(span, shorter) and beats_shorter_ones(shorter, targets, kinds, limits)
@@ -314,7 +315,7 @@ fn best_from_each_start(edit window: Window, limits: Limits) -> List<Span> {
       }
     }
 
-    var last_end = limits.last_end(start, window.kinds.size)
+    var last_end = limits.last_allowed_end(start, window.kinds.size)
     if window.targets[window.kinds[start]].is_free() {
       last_end = limits.last_unpadded_end(start, last_end)
     }
@@ -349,7 +350,7 @@ fn sweep(edit queue: Heap<Span>, room: Room) {
 }
 
 // The furthest end that the length, the duration and its cost allow, in a sequence of this size.
-fn Limits.last_end(self, start: Int, size: Size) -> Size {
+fn Limits.last_allowed_end(self, start: Int, size: Size) -> Size {
   proved require 0 <= start < size
   proved require if @timeline is some(timeline) { timeline.times.size == size }
 
@@ -358,7 +359,12 @@ fn Limits.last_end(self, start: Int, size: Size) -> Size {
     (end <= result) == @can_afford_time(start, end)
   }
 
-  in_time = if @timeline is some(timeline) { timeline.last_end(start, @max_cost) } else { size }
+  in_time = if @timeline is some(timeline) {
+    timeline.last_affordable_end(start, @max_cost)
+  } else {
+    size
+  }
+
   start + min(@longest, in_time - start)
 }
 
@@ -371,10 +377,10 @@ fn Limits.time_cost(self, start: Int, end: Int) -> Int {
 }
 
 // Returns the number of this item's period, or none if there are no periods.
-fn Limits.period_at(self, at: Int) -> Int? {
+fn Limits.period_number(self, at: Int) -> Int? {
   proved require if @timeline is some(timeline) { 0 <= at < timeline.times.size }
 
-  claim result == @period_of(at)
+  claim result == @period_number_of(at)
 
   if @period > 0 and @timeline is some(timeline) {
     timeline.period_number(at, @period)

@@ -13,7 +13,8 @@ pub data Target {
 }
 
 // Whether a window is the same with any number of these items, apart from its length and duration.
-// It's asked of every item, so it makes one test and not three.
+// That's all that "free" means in this package: a tolerated item isn't free, since it has to be
+// counted. This is asked of every item, so it makes one test and not three.
 pub fn Target.is_free(self) -> Bool { max(max(@wanted, @required), @surplus_cost) == 0 }
 
 internal fn Target.cost_of_shortage(self, count: Count) -> Int {

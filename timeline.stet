@@ -90,7 +90,7 @@ internal fn Timeline.cost(self, start: Int, end: Int) -> Int {
 
 // The furthest that a window from this start may end without lasting too long, or being charged
 // more than max_cost for its time.
-internal fn Timeline.last_end(self, start: Int, max_cost: Cost) -> Size {
+internal fn Timeline.last_affordable_end(self, start: Int, max_cost: Cost) -> Size {
   proved require 0 <= start < @times.size
 
   claim start < result <= @times.size
@@ -99,12 +99,12 @@ internal fn Timeline.last_end(self, start: Int, max_cost: Cost) -> Size {
       == (@allows(start, end) and @timing.cost_of(duration_of(@times[start..end])) <= max_cost)
   }
 
-  longest = @timing.longest_duration(max_cost)
-  start + @times[start..].partition_point(time => time - @times[start] <= longest)
+  affordable_duration = @timing.max_affordable_duration(max_cost)
+  start + @times[start..].partition_point(time => time - @times[start] <= affordable_duration)
 }
 
 // The greatest duration that's allowed, and that max_cost can pay for.
-fn Timing.longest_duration(self, max_cost: Cost) -> Count {
+fn Timing.max_affordable_duration(self, max_cost: Cost) -> Count {
   claim every duration in 0..=Int.max_value() {
     (duration <= result) == (duration <= @max_duration and @cost_of(duration) <= max_cost)
   }

@@ -118,21 +118,21 @@ pub fn Window.has_required(self) -> Bool {
   @totals.unmet == 0
 }
 
-// Takes one step for each item that enters or leaves, unless it's free. Items leave first, so that
-// on the way the window is never longer than it was or will be. A longer one's cost might not fit
-// an Int.
+// A long window that has far to go first jumps to the milestones just inside its new edges. Each
+// edge then moves the rest of the way, in one step for each item that isn't free.
 pub fn Window.move_to(edit self, start: Int, end: Int) {
   require 0 <= start <= end <= @kinds.size and end - start <= @longest
 
   claim @start == start and @end == end
   claim @targets == old @targets and @kinds == old @kinds and @longest == old @longest
 
-  // A long window that has far to go only steps from the milestones nearest its new edges.
   far = 2 * @milestones.spacing
   if end - start >= far and (start - @start).abs() + (end - @end).abs() >= far {
     @jump_between(start.ceil_div(@milestones.spacing), end / @milestones.spacing)
   }
 
+  // Items leave first, so that on the way the window is never longer than it was or will be. A
+  // longer one's cost might not fit an Int.
   if @start < start { @move_edge(min(start, @end), @end) }
   if end < @end { @move_edge(@start, max(end, @start)) }
 

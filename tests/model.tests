@@ -115,15 +115,15 @@ test "a comparison agrees with a direct count, however the items are shuffled" (
 
 // No item is negative, so the symbols that this adds never occur.
 fn Search.with_unused_symbols(self, edit rng: random.Rng) -> Search {
-  var padded = copy self, unused = -1
-  for edit ingredient in padded.ingredients {
+  var extended = copy self, unused = -1
+  for edit ingredient in extended.ingredients {
     for _ in 0..rng.below(20) {
       ingredient.symbols.insert(rng.below(ingredient.symbols.size + 1), unused)
       unused -= 1
     }
   }
 
-  padded
+  extended
 }
 
 // An answer describes the items. If it also carried the mix's symbols, a search's memory would grow
@@ -131,9 +131,9 @@ fn Search.with_unused_symbols(self, edit rng: random.Rng) -> Search {
 test "symbols that never occur leave no trace in an answer" (seed: u64) {
   var rng = random.new(seed)
   search = random_search(edit rng)
-  padded = search.with_unused_symbols(edit rng)
-  expect padded.run() == search.run()
-  expect padded.mix().compare(search.sequence) == search.mix().compare(search.sequence)
+  extended = search.with_unused_symbols(edit rng)
+  expect extended.run() == search.run()
+  expect extended.mix().compare(search.sequence) == search.mix().compare(search.sequence)
 }
 
 test "no other choice would have had more stretches at the lowest cost" (seed: u64) {
@@ -345,7 +345,7 @@ test "adding the same amount to every time changes no answer" (seed: u64, amount
 test "symbols that never occur leave no trace in a timed answer" (seed: u64) {
   var rng = random.new(seed)
   timed = random_timed_search(edit rng)
-  padded = TimedSearch { ..timed, search: timed.search.with_unused_symbols(edit rng) }
-  expect padded.run() == timed.run()
-  expect padded.compare() == timed.compare()
+  extended = TimedSearch { ..timed, search: timed.search.with_unused_symbols(edit rng) }
+  expect extended.run() == timed.run()
+  expect extended.compare() == timed.compare()
 }
