@@ -21,10 +21,10 @@ spec fn are_in_order(spans: [Span]) -> Bool {
 
 // Keeps only the best of each period's sheltered spans, and all of those that aren't sheltered.
 fn Limits.contenders(self, spans: [Span]) -> List<Span> {
-  proved require @period > 0
-    and @timeline is some(timeline)
-    and every span in spans { 0 <= span.start < span.end <= timeline.times.size }
   proved require are_in_order(spans)
+  proved require every span in spans {
+    0 <= span.start < span.end and @period_number_of(span.end - 1) is not none
+  }
 
   claim every span in result { spans.has(span) }
   claim every span in spans { @is_pending(span, result, spans) }

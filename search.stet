@@ -11,7 +11,7 @@ import ./room { Room }
 import ./target {
   Cost, Count, Target, are_free, are_kinds, counted_cost, includes_required, total_ceiling,
 }
-import ./timeline { Timeline, duration_of, period_number_of }
+import ./timeline { Timeline, duration_of }
 import ./window { Window }
 
 pub data Limits {
@@ -19,10 +19,8 @@ pub data Limits {
   longest: Int,
   max_cost: Cost,
   max_results: Count,
-  // Without one, a span can last any time at no cost.
+  // Without one, a span can last any time at no cost, and there are no periods.
   timeline: Timeline? = none,
-  // The length of the timeline's periods, or 0 if it has none.
-  period: Count = 0,
 } where 1 <= shortest <= longest
 
 pub data Span { start: Int, end: Int, cost: Int }
@@ -63,8 +61,7 @@ pub spec fn Limits.time_cost_ceiling(self) -> Int {
 pub spec fn Limits.period_number_of(self, at: Int) -> Int? {
   opaque
   timeline = try @timeline
-  if @period == 0 or not 0 <= at < timeline.times.size { return none }
-  period_number_of(timeline.times, at, @period)
+  timeline.period_number_of(at)
 }
 
 pub spec fn Limits.share_period(self, one: Int, other: Int) -> Bool {
@@ -76,11 +73,14 @@ spec fn Limits.can_afford_time(self, start: Int, end: Int) -> Bool {
   @is_in_time(start, end) and @time_cost_of(start, end) <= @max_cost
 }
 
-// Any times are those of a sequence of this size, a period comes with times, and no span's whole
-// cost can overflow.
-pub spec fn Limits.suit(self, targets: [Target], size: Int) -> Bool {
+// If there are times, there's one for each item of a sequence of this size.
+pub spec fn Limits.times_match(self, size: Int) -> Bool {
+  if @timeline is some(timeline) { timeline.times.size == size } else { true }
+}
+
+// No span's whole cost can overflow, in a sequence of this size.
+pub spec fn Limits.costs_fit(self, targets: [Target], size: Int) -> Bool {
   total_ceiling(targets, min(@longest, size)) + @time_cost_ceiling() <= Int.max_value()
-    and if @timeline is some(timeline) { timeline.times.size == size } else { @period == 0 }
 }
 
 // Whether a span could be a result, and has the cost that a direct count gives.
@@ -175,7 +175,8 @@ spec fn are_marked(chosen: [Span], room: Room) -> Bool {
 
 // Returns the best span, then the best that doesn't overlap it or share its period, and so on.
 internal fn best_spans(targets: [Target], kinds: [Int], limits: Limits) -> List<Span> {
-  proved require are_kinds(targets, kinds) and limits.suit(targets, kinds.size)
+  proved require are_kinds(targets, kinds)
+  proved require limits.times_match(kinds.size) and limits.costs_fit(targets, kinds.size)
 
   claim result.size <= limits.max_results
   claim every span in result { qualifies(span, targets, kinds, limits) }
@@ -186,7 +187,7 @@ internal fn best_spans(targets: [Target], kinds: [Int], limits: Limits) -> List<
   var window = Window.new(targets, kinds, min(limits.longest, kinds.size))
   var candidates = best_from_each_start(edit window, limits)
   spec all_candidates = candidates
-  if limits.period > 0 { candidates = limits.contenders(candidates) }
+  if limits.has_periods() { candidates = limits.contenders(candidates) }
 
   var queue = Heap.of(candidates, is_better), chosen = List<Span>(), filled_periods = Set<Int>()
   var room = Room.new(kinds.size, limits.shortest)
@@ -287,7 +288,8 @@ internal fn best_spans(targets: [Target], kinds: [Int], limits: Limits) -> List<
 // Returns the best span from each start that has one, in order. Padded spans are left out.
 fn best_from_each_start(edit window: Window, limits: Limits) -> List<Span> {
   proved require window.longest == min(limits.longest, window.kinds.size)
-  proved require limits.suit(window.targets, window.kinds.size)
+  proved require limits.times_match(window.kinds.size)
+  proved require limits.costs_fit(window.targets, window.kinds.size)
 
   spec targets = old window.targets
   spec kinds = old window.kinds
@@ -352,7 +354,7 @@ fn sweep(edit queue: Heap<Span>, room: Room) {
 // The furthest end that the length, the duration and its cost allow, in a sequence of this size.
 fn Limits.last_allowed_end(self, start: Int, size: Size) -> Size {
   proved require 0 <= start < size
-  proved require if @timeline is some(timeline) { timeline.times.size == size }
+  proved require @times_match(size)
 
   claim result <= size and result - start <= @longest
   claim every end in start + 1..=min(start + @longest, size) {
@@ -376,24 +378,22 @@ fn Limits.time_cost(self, start: Int, end: Int) -> Int {
   if @timeline is some(timeline) { timeline.cost(start, end) } else { 0 }
 }
 
+fn Limits.has_periods(self) -> Bool { @timeline is some(timeline) and timeline.period_length > 0 }
+
 // Returns the number of this item's period, or none if there are no periods.
 fn Limits.period_number(self, at: Int) -> Int? {
   proved require if @timeline is some(timeline) { 0 <= at < timeline.times.size }
 
   claim result == @period_number_of(at)
 
-  if @period > 0 and @timeline is some(timeline) {
-    timeline.period_number(at, @period)
-  } else {
-    none
-  }
+  if @timeline is some(timeline) { timeline.period_number(at) } else { none }
 }
 
 // Returns the cheapest span from this start that qualifies, and the shortest of those that tie.
 fn best_from(edit window: Window, start: Int, last_end: Size, limits: Limits) -> Span? {
   proved require 0 <= start and last_end <= window.kinds.size and last_end - start <= limits.longest
   proved require window.longest == min(limits.longest, window.kinds.size)
-  proved require limits.suit(window.targets, window.kinds.size)
+  proved require limits.costs_fit(window.targets, window.kinds.size)
 
   // No time is spent on a window whose duration alone rules it out.
   proved require every end in start + 1..=last_end { limits.can_afford_time(start, end) }

@@ -3,8 +3,8 @@ import ./timeline { Timing }
 // Each span is a start, an end and a cost. Every ten items are a period.
 fn contenders_among(spans: [(Int, Int, Int)]) -> List<(Int, Int, Int)> {
   times = List.filled_by(30, at => at)
-  timeline = Timeline.new(times, times.size, Timing { max_duration: 30 })
-  limits = Limits { shortest: 1, longest: 30, max_cost: 9, max_results: 9, timeline, period: 10 }
+  timeline = Timeline.new(times, times.size, Timing { max_duration: 30 }, period_length: 10)
+  limits = Limits { shortest: 1, longest: 30, max_cost: 9, max_results: 9, timeline }
   kept = limits.contenders(spans.map(((start, end, cost)) => Span { start, end, cost }))
   kept.map(span => (span.start, span.end, span.cost))
 }

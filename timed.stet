@@ -186,7 +186,7 @@ pub fn Mix.find_timed(
   }
 
   if not 1 <= shortest <= longest { fail InvalidLengths { shortest, longest } }
-  timeline = Timeline.new(times, sequence.size, timing)
+  timeline = Timeline.new(times, sequence.size, timing, period_length: period)
 
   length = min(longest, sequence.size)
   duration = min(timing.max_duration, timeline.duration(0, sequence.size))
@@ -195,7 +195,7 @@ pub fn Mix.find_timed(
 
   targets = @targets()
   kinds = sequence.map(item => @kind_of(item))
-  limits = search.Limits { shortest, longest, max_cost, max_results, timeline, period }
+  limits = search.Limits { shortest, longest, max_cost, max_results, timeline }
   proof @ceilings_agree(targets, length)
   spans = search.best_spans(targets, kinds, limits)
   proof @spans_agree(targets, sequence, kinds, limits, spans)

@@ -38,13 +38,25 @@ DurationOverflow is Shown {
 }
 
 // Times that have been checked, so that every window's duration is an Int from 0 up.
-pub type Timeline { pub readonly times: [Int], pub readonly timing: Timing }
+pub type Timeline {
+  pub readonly times: [Int],
+  pub readonly timing: Timing,
+  // This is 0 if the time isn't cut into periods.
+  pub readonly period_length: Count,
+}
   claim never_falls(@times) and duration_of(@times) <= Int.max_value()
 
-pub fn Timeline.new(times: [Int], item_count: Size, timing: Timing) -> Timeline
-    fails TimeCountMismatch | FallingTime | DurationOverflow {
+pub fn Timeline.new(
+  times: [Int],
+  item_count: Size,
+  timing: Timing,
+  period_length: Count = 0,
+) -> Timeline fails TimeCountMismatch | FallingTime | DurationOverflow {
   claim succeeds == are_valid_times(times, item_count)
-  claim if succeeds { result.times == times and result.timing == timing }
+  claim if succeeds {
+    result.times == times and result.timing == timing and result.period_length == period_length
+  }
+
   claim if fails {
     if times.size != item_count {
       fails TimeCountMismatch { items, times: time_count }
@@ -66,7 +78,7 @@ pub fn Timeline.new(times: [Int], item_count: Size, timing: Timing) -> Timeline
   }
 
   if times is [first, .., last] and last.checked_sub(first) is none { fail DurationOverflow {} }
-  Timeline { times, timing }
+  Timeline { times, timing, period_length }
 }
 
 // How long the items in start..end last.
@@ -113,14 +125,15 @@ fn Timing.max_affordable_duration(self, max_cost: Cost) -> Count {
   @tolerated + max_cost / @rate
 }
 
-// How many whole periods lie between the first item and this one. Counting from time 0 instead
-// would let a shift of all the times change a search's results.
-internal fn Timeline.period_number(self, at: Int, period: Int) -> Int {
-  proved require 0 <= at < @times.size and period > 0
+// How many whole periods lie between the first item and this one, or none if there are no periods.
+// Counting from time 0 instead would let a shift of all the times change a search's results.
+internal fn Timeline.period_number(self, at: Int) -> Int? {
+  proved require 0 <= at < @times.size
 
-  claim result == period_number_of(@times, at, period)
+  claim result == @period_number_of(at)
 
-  @duration(0, at + 1) / period
+  if @period_length == 0 { return none }
+  @duration(0, at + 1) / @period_length
 }
 
 // Returns none if the cost doesn't fit an Int.
@@ -152,27 +165,33 @@ pub spec fn Timeline.allows(self, start: Int, end: Int) -> Bool {
   0 <= start <= end <= @times.size and duration_of(@times[start..end]) <= @timing.max_duration
 }
 
-// The first period is number 0, and begins at the first item's time.
-pub spec fn period_number_of(times: [Int], at: Int, period: Int) -> Int {
-  require 0 <= at < times.size and period > 0
+// This numbers the periods. The first is number 0, and begins at the first item's time.
+pub spec fn whole_periods_before(times: [Int], at: Int, period_length: Int) -> Int {
+  require 0 <= at < times.size and period_length > 0
 
   // A time that's exactly on a boundary is in the later period.
-  claim times[0] + result * period <= times[at] < times[0] + (result + 1) * period
+  claim times[0] + result * period_length <= times[at] < times[0] + (result + 1) * period_length
 
-  (times[at] - times[0]).floor_div(period)
+  (times[at] - times[0]).floor_div(period_length)
 }
 
-// Whether the items at these two positions share a period. A period of 0 means that there are none.
-pub spec fn are_in_same_period(times: [Int], one: Int, other: Int, period: Int) -> Bool {
+pub spec fn Timeline.period_number_of(self, at: Int) -> Int? {
+  if @period_length == 0 or not 0 <= at < @times.size { return none }
+  whole_periods_before(@times, at, @period_length)
+}
+
+// Whether the items at these two positions share a period. A length of 0 means that there are none.
+pub spec fn are_in_same_period(times: [Int], one: Int, other: Int, period_length: Int) -> Bool {
   // So a period never rules out a window for a result that starts a whole period away.
   claim if result {
-    times[one] - times[other] < period and times[other] - times[one] < period
+    times[one] - times[other] < period_length and times[other] - times[one] < period_length
   }
 
-  period > 0
+  period_length > 0
     and 0 <= one < times.size
     and 0 <= other < times.size
-    and period_number_of(times, one, period) == period_number_of(times, other, period)
+    and whole_periods_before(times, one, period_length)
+      == whole_periods_before(times, other, period_length)
 }
 
 pub spec fn never_falls(numbers: [Int]) -> Bool {
