@@ -9,12 +9,6 @@ spec fn whole_cost(start: Int, end: Int, targets: [Target], kinds: [Int], limits
   counted_cost(targets, kinds[start..end]) + limits.time_cost_of(start, end)
 }
 
-proof fn Limits.less_time_costs_no_more(self, start: Int, from: Int, to: Int, end: Int) {
-  require start <= from <= to <= end, @is_in_time(start, end)
-
-  claim @is_in_time(from, to) and @time_cost_of(from, to) <= @time_cost_of(start, end)
-}
-
 proof fn shorter_spans_are_affordable(span: Span, targets: [Target], kinds: [Int], limits: Limits) {
   require qualifies(span, targets, kinds, limits)
 
@@ -40,11 +34,6 @@ proof fn trimming_costs_nothing(
 
   target.free_ends_change_nothing(targets, kinds, span.start, start, end, span.end)
   limits.less_time_costs_no_more(span.start, start, end, span.end)
-}
-
-spec fn Limits.is_beaten(self, other: Span, chosen: [Span]) -> Bool {
-  @is_displaced(other, chosen)
-    or (chosen.size == @max_results and every span in chosen { is_as_good(span, other) })
 }
 
 proof fn padded_spans_lose_too(chosen: [Span], targets: [Target], kinds: [Int], limits: Limits) {

@@ -6,20 +6,8 @@
 
 part of search
 
-// Only spans of its own period overlap this one, so no other period's result can cut into it.
-spec fn Limits.is_sheltered(self, span: Span, spans: [Span]) -> Bool {
-  every other in spans {
-    if overlap(other, span) { @share_period(other.start, span.start) }
-  }
-}
-
-spec fn are_in_order(spans: [Span]) -> Bool {
-  every later in 0..spans.size {
-    every earlier in 0..later { spans[earlier].start < spans[later].start }
-  }
-}
-
-// Keeps only the best of each period's sheltered spans, and all of those that aren't sheltered.
+// A span is sheltered if no other period's result can cut into it. This keeps only the best of each
+// period's sheltered spans, and all of those that may not be sheltered.
 fn Limits.contenders(self, spans: [Span]) -> List<Span> {
   proved require are_in_order(spans)
   proved require every span in spans {
@@ -72,15 +60,4 @@ fn Limits.contenders(self, spans: [Span]) -> List<Span> {
   }
 
   kept
-}
-
-// An item that's between two of one period is in that period too.
-proof fn Limits.periods_are_unbroken(self) {
-  claim every first: Int, middle: Int, last: Int {
-    if first <= middle <= last
-        and @period_number_of(first) is not none
-        and @period_number_of(first) == @period_number_of(last) {
-      @period_number_of(middle) == @period_number_of(first)
-    }
-  }
 }
