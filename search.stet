@@ -5,7 +5,7 @@
 
 must not panic
 
-part search/contenders, search/growing, search/limits, search/padding, search/terms
+part search/contenders, search/growing, search/limits, search/padding, search/queue, search/terms
 part proofs/choosing, proofs/limits, proofs/marks, proofs/trimming
 
 import ./room { Room }
@@ -40,34 +40,29 @@ internal fn best_spans(targets: [Target], kinds: [Int], limits: Limits) -> List<
   spec all_candidates = candidates
   if limits.has_periods() { candidates = limits.contenders(candidates) }
 
-  var queue = Heap.of(candidates, is_better), chosen = List<Span>(), filled_periods = Set<Int>()
+  var queue = Queue.new(candidates), chosen = List<Span>(), filled_periods = Set<Int>()
   var room = Room.new(kinds.size, limits.shortest)
-
-  // Results leave most spans no room, and one sweep of the queue is far quicker than popping them
-  // all. But a sweep may find few, so it waits until this many more have been popped.
-  var until_sweep = queue.size / 16
   while chosen.size < limits.max_results {
     // Each pass removes a span, or replaces it with one that ends sooner.
-    decreases queue.items().sum(queued => queued.end)
+    decreases queue.sum_of_ends()
 
     invariant room.shortest == limits.shortest and room.is_taken.size == kinds.size
-    invariant is_heap(queue.items(), is_better)
-    invariant every queued in queue.items() { qualifies(queued, targets, kinds, limits) }
-    invariant every queued in queue.items() { beats_shorter_ones(queued, targets, kinds, limits) }
+    invariant every queued in queue.spans() { qualifies(queued, targets, kinds, limits) }
+    invariant every queued in queue.spans() { beats_shorter_ones(queued, targets, kinds, limits) }
     invariant every taken in chosen { qualifies(taken, targets, kinds, limits) }
     invariant every taken in chosen {
-      every queued in queue.items() { is_as_good(taken, queued) }
+      every queued in queue.spans() { is_as_good(taken, queued) }
     }
 
     invariant is_ranking(chosen) and are_marked(chosen, room)
     invariant every other: Span {
       if could_win(other, targets, kinds, limits) {
-        limits.is_pending(other, queue.items(), all_candidates)
+        limits.is_pending(other, queue.spans(), all_candidates)
           or limits.is_displaced(other, chosen)
       }
     }
 
-    invariant every queued in queue.items() { is_cut_from(queued, all_candidates) }
+    invariant every queued in queue.spans() { is_cut_from(queued, all_candidates) }
     invariant every taken in chosen { is_cut_from(taken, all_candidates) }
     invariant limits.has_one_per_period(chosen)
     invariant every number: Int {
@@ -75,21 +70,12 @@ internal fn best_spans(targets: [Target], kinds: [Int], limits: Limits) -> List<
         == any taken in chosen { limits.period_number_of(taken.start) == number }
     }
 
-    spec waiting = queue.items()
-    span = queue.pop(is_better) else break
-    prove every queued in queue.items() { is_as_good(span, queued) }
+    spec waiting = queue.spans()
+    next = queue.pop_best(room)
+    spec remaining = if next is some(best) { queue.spans() + [best] } else { queue.spans() }
+    proof limits.spans_without_room_can_go(waiting, remaining, chosen, all_candidates, room)
+    span = next else break
     prove every taken in chosen { is_as_good(taken, span) }
-    if not room.fits(span.start) {
-      until_sweep -= 1
-      if until_sweep <= 0 {
-        sweep(edit queue, room)
-        until_sweep = queue.size / 4
-      }
-
-      proof limits.spans_without_room_can_go(waiting, queue.items(), chosen, all_candidates, room)
-      continue
-    }
-
     period_number = limits.period_number(span.start)
 
     // Any shorter span from this start is in the same period, so there's no need to search again.
@@ -121,12 +107,12 @@ internal fn best_spans(targets: [Target], kinds: [Int], limits: Limits) -> List<
       chosen.push(span)
       if period_number is some(number) { filled_periods.add(number) }
     } else if best_from(edit window, span.start, last_end, limits) is some(shorter) {
-      spec rest = queue.items()
+      spec rest = queue.spans()
       prove is_as_good(span, shorter) and beats_shorter_ones(shorter, targets, kinds, limits)
-      queue.push(shorter, is_better)
+      queue.push(shorter)
       prove every other: Span {
         if limits.is_pending(other, rest, all_candidates) {
-          limits.is_pending(other, queue.items(), all_candidates)
+          limits.is_pending(other, queue.spans(), all_candidates)
         }
       }
     }
@@ -134,27 +120,4 @@ internal fn best_spans(targets: [Target], kinds: [Int], limits: Limits) -> List<
 
   proof padded_spans_lose_too(chosen, targets, kinds, limits)
   chosen
-}
-
-// Drops the spans that have no room left, if that's most of them. Otherwise it wouldn't be worth
-// putting the queue in order again.
-fn sweep(edit queue: Heap<Span>, room: Room) {
-  proved require is_heap(queue.items(), is_better)
-  proved require every span in queue.items() { span.end >= 0 }
-
-  spec before = (old queue).items()
-
-  claim is_heap(queue.items(), is_better)
-  claim every span in queue.items() { before.has(span) }
-  claim every span in before {
-    queue.items().has(span) or not room.is_clear(span.start, span.start + room.shortest)
-  }
-
-  claim queue.items().sum(span => span.end) <= before.sum(span => span.end)
-
-  if queue.unordered().count(span => room.fits(span.start)) < queue.size / 2 {
-    var spans = replace(edit queue, Heap()).into_list()
-    spans.retain(span => room.fits(span.start))
-    queue = Heap.of(spans, is_better)
-  }
 }

@@ -18,3 +18,24 @@ test "a span that another period could cut into is queued, and rules out no othe
   spans = [(0, 3, 2), (8, 22, 0), (9, 11, 0), (12, 14, 1), (21, 23, 1), (22, 24, 3)]
   expect contenders_among(spans) == spans
 }
+
+// There's a span for each of 64 items, and the earlier ones are better.
+fn queue_of_single_items() -> Queue {
+  Queue.new(List.filled_by(64, start => Span { start, end: start + 1, cost: 0 }))
+}
+
+test "a queue gives its spans that have room, best first" {
+  var queue = queue_of_single_items(), room = Room.new(64, 1), starts = List<Int>()
+  (from, to) = each((0, 3), (0, 20), (5, 60), (0, 64))
+  room.reserve(from, to)
+  while queue.pop_best(room) is some(span) { starts.push(span.start) }
+  expect starts == List.filled_by(64, start => start).filter(start => not from <= start < to)
+}
+
+test "a queue is swept only if most of its spans have no room" {
+  var queue = queue_of_single_items(), room = Room.new(64, 1)
+  (taken_from, left) = each((10, 5), (50, 59))
+  room.reserve(0, 4)
+  room.reserve(taken_from, 64)
+  expect queue.pop_best(room)?.start == 4 and queue.heap.size == left
+}
