@@ -1,4 +1,5 @@
-// The terms that only the proof of best_spans uses.
+// The invariant of the loop in best_spans, its terms, and a lemma for each step that the loop
+// takes.
 
 part of search
 
@@ -42,8 +43,110 @@ spec fn beats_shorter_ones(span: Span, targets: [Target], kinds: [Int], limits: 
   }
 }
 
-spec fn are_marked(chosen: [Span], room: Room) -> Bool {
-  every at, is_taken in room.is_taken {
-    is_taken == any span in chosen { span.start <= at < span.end }
+// What stays the same all through a search. The candidates are the best span from each start.
+spec data Problem { targets: [Target], kinds: [Int], limits: Limits, candidates: [Span] }
+
+spec fn Problem.is_for(self, selection: Selection) -> Bool {
+  selection.limits == @limits and selection.room.is_taken.size == @kinds.size
+}
+
+spec fn Problem.offers(self, span: Span) -> Bool {
+  qualifies(span, @targets, @kinds, @limits) and is_cut_from(span, @candidates)
+}
+
+// No queued span is better than a chosen one, and no span that could win has been lost.
+spec fn Problem.is_on_track(self, queued: [Span], chosen: [Span]) -> Bool {
+  opaque
+  (every taken in chosen { @offers(taken) })
+    and (every span in queued {
+      @offers(span)
+        and beats_shorter_ones(span, @targets, @kinds, @limits)
+        and every taken in chosen { is_as_good(taken, span) }
+    })
+    and every other: Span {
+      if could_win(other, @targets, @kinds, @limits) {
+        @limits.is_pending(other, queued, @candidates) or @limits.is_displaced(other, chosen)
+      }
+    }
+}
+
+spec fn along_with(spans: [Span], another: Span?) -> [Span] {
+  if another is some(span) { spans + [span] } else { spans }
+}
+
+proof fn Problem.spans_without_room_can_go(
+  self,
+  before: [Span],
+  after: [Span],
+  selection: Selection,
+) {
+  require @is_for(selection), @is_on_track(before, selection.spans)
+  require every span in after { before.has(span) }
+  require every span in before {
+    after.has(span) or not selection.room.is_clear(span.start, span.start + @limits.shortest)
   }
+
+  claim @is_on_track(after, selection.spans)
+
+  prove every other: Span {
+    if other.end - other.start >= @limits.shortest
+        and @limits.is_pending(other, before, @candidates) {
+      @limits.is_pending(other, after, @candidates) or @limits.is_displaced(other, selection.spans)
+    }
+  }
+}
+
+proof fn Problem.skipping_stays_on_track(self, span: Span, rest: [Span], chosen: [Span]) {
+  require @is_on_track(rest + [span], chosen)
+  require any taken in chosen { @limits.share_period(taken.start, span.start) }
+
+  claim @is_on_track(rest, chosen)
+
+  prove every other: Span {
+    if other.start < other.end and @limits.is_pending(other, [span], @candidates) {
+      @limits.is_displaced(other, chosen)
+    }
+  }
+}
+
+proof fn Problem.taking_stays_on_track(self, span: Span, rest: [Span], chosen: [Span]) {
+  require @is_on_track(rest + [span], chosen), every queued in rest { is_as_good(span, queued) }
+
+  claim @is_on_track(rest, chosen + [span])
+}
+
+// A result has taken the item at last_end, and `shorter` is the best that ends in time to miss it.
+proof fn Problem.shortening_stays_on_track(
+  self,
+  span: Span,
+  last_end: Int,
+  shorter: Span?,
+  rest: [Span],
+  selection: Selection,
+) {
+  require @is_for(selection), @is_on_track(rest + [span], selection.spans)
+  require every taken in selection.spans { not @limits.share_period(taken.start, span.start) }
+  require 0 <= span.start < last_end < span.end <= @kinds.size, selection.room.is_taken[last_end]
+  require is_best_from(shorter, span.start, last_end, @targets, @kinds, @limits)
+
+  claim @is_on_track(along_with(rest, shorter), selection.spans)
+
+  // Every result so far is from another period, so none has cut into a sheltered span.
+  prove not @limits.is_sheltered(span, @candidates)
+  prove every other: Span {
+    if other.start == span.start and other.end > last_end and is_as_good(span, other) {
+      @limits.is_displaced(other, selection.spans)
+    }
+  }
+
+  if shorter is some(replacement) {
+    prove is_as_good(span, replacement) and @offers(replacement)
+    prove beats_shorter_ones(replacement, @targets, @kinds, @limits)
+  }
+}
+
+proof fn Problem.reordering_stays_on_track(self, before: [Span], after: [Span], chosen: [Span]) {
+  require @is_on_track(before, chosen), is_permutation(after, before)
+
+  claim @is_on_track(after, chosen)
 }

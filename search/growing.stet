@@ -45,6 +45,27 @@ fn best_from_each_start(edit window: Window, limits: Limits) -> List<Span> {
   candidates
 }
 
+// Of the spans from this start that qualify and end by last_end, this is the best, if there are
+// any.
+spec fn is_best_from(
+  best: Span?,
+  start: Int,
+  last_end: Int,
+  targets: [Target],
+  kinds: [Int],
+  limits: Limits,
+) -> Bool {
+  (best is not some(span)
+      or (qualifies(span, targets, kinds, limits) and span.start == start and span.end <= last_end))
+    and every other: Span {
+      if qualifies(other, targets, kinds, limits)
+          and other.start == start
+          and other.end <= last_end {
+        best is some(span) and is_as_good(span, other)
+      }
+    }
+}
+
 // Returns the cheapest span from this start that qualifies, and the shortest of those that tie.
 fn best_from(edit window: Window, start: Int, last_end: Size, limits: Limits) -> Span? {
   proved require 0 <= start and last_end <= window.kinds.size and last_end - start <= limits.longest
@@ -58,15 +79,7 @@ fn best_from(edit window: Window, start: Int, last_end: Size, limits: Limits) ->
   spec kinds = old window.kinds
 
   claim window.targets == targets and window.kinds == kinds and window.longest == old window.longest
-  claim if result is some(span) {
-    qualifies(span, targets, kinds, limits) and span.start == start and span.end <= last_end
-  }
-
-  claim every other: Span {
-    if qualifies(other, targets, kinds, limits) and other.start == start and other.end <= last_end {
-      result is some(span) and is_as_good(span, other)
-    }
-  }
+  claim is_best_from(result, start, last_end, targets, kinds, limits)
 
   if last_end - start < limits.shortest { return none }
 

@@ -34,10 +34,7 @@ fn Queue.new(take spans: List<Span>) -> Queue {
 fn Queue.push(edit self, span: Span) {
   proved require span.end > 0
 
-  claim every each: Span {
-    @spans().has(each) == (each == span or (old self).spans().has(each))
-  }
-
+  claim is_permutation(@spans(), (old self).spans() + [span])
   claim @sum_of_ends() == (old self).sum_of_ends() + span.end
 
   @heap.push(span, is_better)
