@@ -225,25 +225,56 @@ pub fn Mix.find(
     }
   }
 
-  // Returning nothing would hide that the caller had swapped the lengths.
-  if not 1 <= shortest <= longest { fail InvalidLengths { shortest, longest } }
-
-  @check_costs_fit(min(longest, sequence.size))
-
-  targets = @targets()
-  kinds = sequence.map(item => @kind_of(item))
-  limits = search.Limits { shortest, longest, max_cost, max_results }
-  proof @ceilings_agree(targets, min(longest, sequence.size))
-  spans = search.best_spans(targets, kinds, limits)
-  proof @spans_agree(targets, sequence, kinds, limits, spans)
+  limits = checked_limits(shortest, longest, max_cost, max_results)
+  spans = @best_spans(sequence, limits)
 
   // Without this step, the proof takes a long search.
   prove every one: Int, other: Int { not limits.share_period(one, other) }
 
-  // The ceiling only grows with the length, so the check above covers each span.
-  prove every span in spans { @cost_ceiling(span.end - span.start) <= Int.max_value() }
-
   spans.map(span => @stretch(sequence, span))
+}
+
+// Returns the limits of a search without times.
+fn checked_limits(shortest: Int, longest: Int, max_cost: Cost, max_results: Count) -> search.Limits
+    fails InvalidLengths {
+  // Returning nothing would hide that the caller had swapped the lengths.
+  if not 1 <= shortest <= longest { fail InvalidLengths { shortest, longest } }
+
+  search.Limits { shortest, longest, max_cost, max_results }
+}
+
+// The search behind both `find` and `find_timed`. It turns symbols into kinds, and searches those.
+fn Mix.best_spans(self, sequence: [T], limits: search.Limits) -> List<search.Span>
+    fails CostOverflow {
+  proved require limits.times_match(sequence.size)
+
+  spec most_items = min(limits.longest, sequence.size)
+
+  claim succeeds == (@cost_ceiling(most_items) + limits.time_cost_ceiling() <= Int.max_value())
+  claim if fails CostOverflow { length } { length == most_items }
+  claim if succeeds {
+    result.size <= limits.max_results
+      and (every span in result { @qualifies(span, sequence, limits) })
+      and search.is_ranking(result)
+      and limits.has_one_per_period(result)
+      and @leaves_nothing_better(result, sequence, limits)
+  }
+
+  // The ceiling only grows with the length, so the check below covers each span.
+  claim if succeeds {
+    every span in result { @cost_ceiling(span.end - span.start) <= Int.max_value() }
+  }
+
+  length = min(limits.longest, sequence.size)
+  time_cost = limits.worst_time_cost() else fail CostOverflow { length }
+  @check_costs_fit(length, time_cost)
+
+  targets = @targets()
+  kinds = sequence.map(item => @kind_of(item))
+  proof @ceilings_agree(targets, length)
+  spans = search.best_spans(targets, kinds, limits)
+  proof @spans_agree(targets, sequence, kinds, limits, spans)
+  spans
 }
 
 // Checking once, before any window is counted, keeps the failure from depending on the items.

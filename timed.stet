@@ -185,20 +185,12 @@ pub fn Mix.find_timed(
     }
   }
 
-  if not 1 <= shortest <= longest { fail InvalidLengths { shortest, longest } }
+  var limits = checked_limits(shortest, longest, max_cost, max_results)
   timeline = Timeline.new(times, sequence.size, timing, period_length: period)
+  limits.timeline = timeline
+  spans = @best_spans(sequence, limits)
 
-  length = min(longest, sequence.size)
-  duration = min(timing.max_duration, timeline.duration(0, sequence.size))
-  worst_time_cost = timing.checked_cost(duration) else fail CostOverflow { length }
-  @check_costs_fit(length, worst_time_cost)
-
-  targets = @targets()
-  kinds = sequence.map(item => @kind_of(item))
-  limits = search.Limits { shortest, longest, max_cost, max_results, timeline }
-  proof @ceilings_agree(targets, length)
-  spans = search.best_spans(targets, kinds, limits)
-  proof @spans_agree(targets, sequence, kinds, limits, spans)
+  // The search's time costs are the ones that the claims above describe.
   prove every start in 0..sequence.size {
     every end in start..=sequence.size {
       if duration_of(times[start..end]) <= timing.max_duration {
@@ -208,7 +200,7 @@ pub fn Mix.find_timed(
     }
   }
 
-  // The search's periods are the ones that the claims above describe.
+  // So are its periods.
   prove every one: Int, other: Int {
     limits.share_period(one, other) == are_in_same_period(times, one, other, period)
   }

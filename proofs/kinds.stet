@@ -74,6 +74,56 @@ spec fn is_as_good(span: search.Span, start: Int, end: Int, cost: Int) -> Bool {
     or (span.cost == cost and (span.end < end or (span.end == end and span.start >= start)))
 }
 
+// As search.qualifies, but by a count of the symbols.
+spec fn Mix.qualifies(self, span: search.Span, sequence: [T], limits: search.Limits) -> Bool {
+  0 <= span.start < span.end <= sequence.size
+    and limits.shortest <= span.end - span.start <= limits.longest
+    and limits.is_in_time(span.start, span.end)
+    and @has_required_in(sequence[span.start..span.end])
+    and span.cost
+      == @cost_of(sequence[span.start..span.end]) + limits.time_cost_of(span.start, span.end)
+    and span.cost <= limits.max_cost
+}
+
+// As search.leaves_nothing_better, but by a count of the symbols.
+spec fn Mix.leaves_nothing_better(
+  self,
+  spans: [search.Span],
+  sequence: [T],
+  limits: search.Limits,
+) -> Bool {
+  every start in 0..sequence.size {
+    every end in start + limits.shortest..=min(start + limits.longest, sequence.size) {
+      @accounts_for(spans, start, end, sequence, limits)
+    }
+  }
+}
+
+// The window start..end doesn't qualify, or else it's one of the spans or gives way to them.
+spec fn Mix.accounts_for(
+  self,
+  spans: [search.Span],
+  start: Int,
+  end: Int,
+  sequence: [T],
+  limits: search.Limits,
+) -> Bool {
+  require 0 <= start <= end <= sequence.size
+
+  if @has_required_in(sequence[start..end]) and limits.is_in_time(start, end) {
+    cost = @cost_of(sequence[start..end]) + limits.time_cost_of(start, end)
+    cost > limits.max_cost
+      or (any span in spans {
+        ((span.start < end and start < span.end) or limits.share_period(span.start, start))
+          and is_as_good(span, start, end, cost)
+      })
+      or (spans.size == limits.max_results
+        and every span in spans { is_as_good(span, start, end, cost) })
+  } else {
+    true
+  }
+}
+
 // What the search over kinds says of its spans is also true of the symbols in them.
 proof fn Mix.spans_agree(
   self,
@@ -96,20 +146,14 @@ proof fn Mix.spans_agree(
     @costs_agree(targets, sequence[start..end], kinds[start..end])
   }
 
-  claim every start in 0..sequence.size {
+  claim @leaves_nothing_better(spans, sequence, limits)
+
+  prove every start in 0..sequence.size {
     every end in start + limits.shortest..=min(start + limits.longest, sequence.size) {
-      if @has_required_in(sequence[start..end]) and limits.is_in_time(start, end) {
-        cost = @cost_of(sequence[start..end]) + limits.time_cost_of(start, end)
-        cost > limits.max_cost
-          or (any span in spans {
-            ((span.start < end and start < span.end) or limits.share_period(span.start, start))
-              and is_as_good(span, start, end, cost)
-          })
-          or (spans.size == limits.max_results
-            and every span in spans { is_as_good(span, start, end, cost) })
-      }
+      @accounts_for(spans, start, end, sequence, limits)
     }
   } by {
+    @costs_agree(targets, sequence[start..end], kinds[start..end])
     prove if @has_required_in(sequence[start..end]) and limits.is_in_time(start, end) {
       counted = @cost_of(sequence[start..end]) + limits.time_cost_of(start, end)
       counted > limits.max_cost

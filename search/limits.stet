@@ -38,6 +38,19 @@ fn Limits.time_cost(self, start: Int, end: Int) -> Int {
   if @timeline is some(timeline) { timeline.cost(start, end) } else { 0 }
 }
 
+// The most that any span can be charged for its time, or none if that doesn't fit an Int.
+pub fn Limits.worst_time_cost(self) -> Cost? {
+  claim if result is some(cost) {
+    cost == @time_cost_ceiling()
+  } else {
+    @time_cost_ceiling() > Int.max_value()
+  }
+
+  timeline = @timeline else return 0
+  duration = min(timeline.timing.max_duration, timeline.duration(0, timeline.times.size))
+  timeline.timing.checked_cost(duration)
+}
+
 fn Limits.has_periods(self) -> Bool { @timeline is some(timeline) and timeline.period_length > 0 }
 
 // Returns the number of this item's period, or none if there are no periods.
