@@ -61,7 +61,7 @@ fn Queue.pop_best(edit self, room: Room) -> Span? {
   }
 
   loop {
-    decreases @sum_of_ends()
+    decreases @heap.size
 
     invariant @sum_of_ends() <= (old self).sum_of_ends()
     invariant every span in @spans() { before.has(span) }
@@ -85,6 +85,7 @@ fn Queue.sweep(edit self, room: Room) {
     @spans().has(span) or not room.is_clear(span.start, span.start + room.shortest)
   }
 
+  claim @heap.size <= (old @heap).size
   claim @sum_of_ends() <= (old self).sum_of_ends()
 
   if @heap.unordered().count(span => room.fits(span.start)) < @heap.size / 2 {
