@@ -1,10 +1,15 @@
 # ingredients
-A Stet package that finds the stretches of a sequence whose contents resemble a wanted mix in any
-order, such as roughly three retries, a timeout and a restart close together. It returns the best
-separate stretches, and lists what each lacks or adds. "Close together" can be a number of items or
-a length of time.
+This Stet package finds the stretches of a sequence whose contents resemble a wanted mix in any
+order, such as roughly three retries, a timeout and a restart close together in a log. "Close
+together" can be a number of items or a length of time.
 
-Add it to your project with `stet add DIR local/ingredients`, where DIR is this folder.
+## A first search
+You describe a *mix*, which says what you want, and what each missing or extra item costs. A search
+works out the cost of each *window*, or run of neighboring items. It returns the cheapest windows
+that don't overlap, and lists what each lacks or adds.
+
+In your project, run `stet add DIR local/ingredients`, where DIR is this folder. Then put this in
+src/main.stet, and run `stet run`.
 
 ```stet
 import local/ingredients { Ingredient, Mix, Others }
@@ -34,40 +39,67 @@ fn main() {
 lacks 1 retry
 adds 1 ping
 ```
-demo/main.stet searches a longer log. A symbol can be text, a number, a byte, or a variant or record
-of your own that can be a Map's key.
 
-## A mix
-`Mix<T>.new(ingredients, others)` makes one. Counts and costs are whole numbers from 0 up.
+To see a longer log searched, run `stet run demo/main.stet` in this folder.
+
+Take care if you count results, since that can miscount incidents in two ways:
+- A result needs no wanted item unless you require one or limit the cost. So a log that has no
+  incident can still have results.
+- The cheapest window wins even if it overlaps two dearer ones, whatever that does to the results'
+  total cost. If you require an a and a b, the only result in "a p b a p b" is the middle "b a".
+
+## What's proved, and what's only tested
+These rules are proved, both for plain searches and for those by time:
+
+- Every result includes all the required items, and results never overlap.
+- In a result or a comparison, each shortage, surplus, other symbol and cost agrees exactly with a
+  direct count of its items. None is left out or listed twice. Each `duration`, `time_cost` and
+  `is_within_max_duration` agrees with its times.
+- Shuffling a window's symbols, while any times stay put, changes neither its cost nor whether it
+  has the required items. Comparing a result's items in any order gives that result's cost.
+- Results keep to your limits on length, duration, cost and number, and the best come first.
+- A window that has the required items, and keeps to your limits, is left out only if a better
+  result overlaps it or shares its period, or better results fill `max_results`.
+- No two results belong to the same period. So with a period, the earliest and the latest of any
+  three results start more than a period apart. Two can still be close, across a boundary.
+- Adding the same amount to every time changes no result or comparison.
+- A mix, a search or a comparison is refused in exactly the cases under "Errors" below, and its
+  error names the true cause.
+- Every call ends, and none overflows or panics, unless it runs out of memory.
+
+The proofs cover symbols of Text, Str, Int and u8, and one sample variant and one sample record.
+Other types of symbol run the same code, but these proofs aren't checked for them.
+
+The proofs take counts, costs, periods and Timing settings to be whole numbers from 0 up. A negative
+one panics at the line where you pass it in, so check a number from outside with `Count.of(n)` or
+`Cost.of(n)`.
+
+`Count.of`, `Cost.of`, the defaults and the wording of errors are only tested. So is speed, on logs
+of a million items. Memory use is only measured. `stet prove` runs the proofs, and
+`stet test --scripts` runs the tests.
+
+## Describing a mix
+`Mix<T>.new(ingredients, others)` makes a mix for symbols of type T. A symbol can be text, a number,
+a byte, or a variant or record of your own that can be a Map's key.
 
 | An Ingredient's | Means | Default |
 |-|-|-|
 | `symbols` | The interchangeable symbols that count as this ingredient | |
 | `wanted` | How many a stretch should have | 1 |
 | `required` | How many it must have, whatever it costs | 0 |
-| `tolerated` | How many beyond `wanted` are free | 0 |
+| `tolerated` | How many beyond `wanted` cost nothing | 0 |
 | `shortage_cost` | The cost of each one that's missing | 1 |
 | `surplus_cost` | The cost of each one beyond those wanted and tolerated | 1 |
 
 `Others` gives one `tolerated` and one `surplus_cost` to all the items that belong to no ingredient,
-with the same defaults. `Others { surplus_cost: 0 }` makes them free. A window's cost is the sum of
-all these charges.
-
-`new` fails with a `MixError` if an ingredient has no symbols, requires more than it wants, or
-shares a symbol with another.
+with the same defaults. A window's cost is the sum of all these charges.
 
 ## Searching
 `mix.find(sequence, shortest, longest, max_cost, max_results)` considers every window of `shortest`
-to `longest` items that has the required ones. It returns the cheapest, then the cheapest that
-doesn't overlap that, and so on. A tie goes to the window that ends first, and then to the shorter
-one. The last two arguments are optional, but without them the results go on down to the poorest
-window that still fits. `longest` may be more than the sequence has.
-
-Counting results can miscount incidents, in two ways:
-- A result needs no wanted item unless you require one or limit the cost. So a log that has no
-  incident can still have results.
-- The cheapest window wins even if it overlaps two dearer ones. If you require an a and a b, the
-  only result in "a p b a p b" is the "b a" in the middle, and both "a p b" are left out.
+to `longest` items that has the required ones. It returns the best, then the best that doesn't
+overlap that, and so on. The better of two windows is the cheaper, then the one that ends first, and
+then the one with fewer items. The last two arguments are optional, but without them the results go
+on down to the poorest window that still fits. `longest` may be more than the sequence has.
 
 | A Stretch's | Means |
 |-|-|
@@ -79,14 +111,10 @@ Counting results can miscount incidents, in two ways:
 `mix.compare(items)` gives the same costs and lists for one window of your choice, along with
 `has_required`. It can show why a search left that window out.
 
-`find` fails with `InvalidLengths` unless `1 <= shortest <= longest`. Both calls fail with
-`CostOverflow` if all the worst shortages and surpluses for their longest window wouldn't fit in an
-Int together.
-
 ## Searching by time
 `mix.find_timed(sequence, times, timing, shortest, longest, max_cost, max_results, period)` searches
 as `find` does, but only among the windows that don't last too long. The last five arguments are
-optional: `shortest` is then 1, and the others set no limit. This is demo/timed.stet:
+optional: `shortest` is then 1, and the others set no limit. demo/timed.stet has this example:
 
 ```stet
 import local/ingredients { Ingredient, Mix, Others, Timing }
@@ -130,122 +158,85 @@ so one item, or none, lasts 0. A window may begin or end among items that share 
 | `tolerated` | How long a window can last at no cost | 0 |
 | `rate` | The cost of each unit of time beyond that | 0 |
 
-All three are from 0 up. The time cost is part of a window's whole `cost`, so it counts in the
-ranking and against `max_cost`. Ties still go by position and length, and never by duration.
+The time cost is part of a window's whole `cost`, so it counts in the ranking and against
+`max_cost`. A duration never breaks a tie.
 
 A `TimedStretch` has all that a Stretch has, and its `duration` and `time_cost`.
 `mix.compare_timed(items, times, timing)` gives all that `compare` does, those two, and
 `is_within_max_duration`. A window that lasts too long is still costed in full.
 
-A timed call fails with the first of these that applies:
+### The best of each hour
+One long spell of trouble can fill a list of results. Give a `period` in the unit of your times,
+such as `period: 3600`, to get at most one result for each period. The default of 0 means no
+periods. A period changes no cost, and a comparison takes none.
+
+The first period begins at the first item's time, whatever its symbol, and the others follow with no
+gaps. A time exactly on a boundary is in the later period. A window belongs to the period of its
+first item, and may run on into later ones.
+
+**Periods don't follow the clock.** A log that starts at 9:20 has hours from 9:20, 10:20 and so on.
+So trimming a log's start can change the results all through it, even if the items that you cut
+belong to no ingredient.
+
+The search skips a window whose period already has a result. A skipped window takes no room from
+others, and doesn't count toward `max_results`. If a better result overlaps a period's best window,
+the period gets the best one that still fits, if there is one.
+
+## Errors
+`Mix.new` fails with a `MixError` if an ingredient has no symbols, requires more than it wants, or
+shares a symbol with another. A search or a comparison fails with the first of these that applies:
 
 | Error | When |
 |-|-|
-| `InvalidLengths` | A search's lengths are bad, as for `find` |
+| `InvalidLengths` | A search doesn't have `1 <= shortest <= longest` |
 | `TimeCountMismatch` | There aren't as many `times` as `items`. It has both numbers |
 | `FallingTime` | A time is less than the one before it. `position` is the first such, from 0 |
 | `DurationOverflow` | The last time minus the first doesn't fit in an Int |
-| `CostOverflow` | The worst cost, as above, plus the worst time cost wouldn't fit in an Int |
+| `CostOverflow` | All the worst shortages and surpluses, and the worst time cost, wouldn't fit in an Int together |
 
-A comparison's worst time cost is its window's own. A search's is that of `max_duration` or of the
-whole sequence's duration, whichever is less. Its worst cost still goes by length alone, so by the
-whole sequence if you give no `longest`.
+The worst surpluses go by the length of the call's longest window, which is the whole sequence if
+you give no `longest`. A comparison's worst time cost is its window's own. A search's is that of
+`max_duration` or of the whole sequence's duration, whichever is less.
 
-## The best of each hour
-One long spell of trouble can fill a list of results. Give `find_timed` a `period` in the unit of
-your times, such as `period: 3600`, to get at most one result for each period. It's a whole number
-from 0 up, and the default of 0 means no periods.
-
-The first period begins at the first item's time, whatever its symbol, and the others follow with no
-gaps. So they don't follow the clock: a log that starts at 9:20 has hours from 9:20, 10:20 and so
-on. A time exactly on a boundary is in the later period. A window belongs to the period of its first
-item, and may run on into later ones.
-
-So trimming a log's start can move every boundary, and change the results all through it, even if
-the items that you cut belong to no ingredient.
-
-The search still takes the best window first, with the same ties, but skips one whose period already
-has a result. A skipped window takes no room from others, and doesn't count toward `max_results`. If
-a better result overlaps a period's best window, the period gets the best one that still fits. A
-period may have no result. It changes no cost and adds no error, and a comparison takes none.
-
-## Speed
+## Speed and memory
 A search's time usually grows with the sequence's size times the number of lengths. A million items
-at lengths 5 to 20 take under a second. In a timed search, `max_duration` bounds the work as
-`longest` does. So does `max_cost`, if there's a `rate`: no window is tried that lasts longer than
-it can pay for.
+at lengths 5 to 20 take under a second. A window's *reach* is bounded by `longest`, by
+`max_duration`, and by the duration that `max_cost` can pay for if there's a `rate`.
 
-If other items have a `surplus_cost` of 0, a search crosses a run of them in one step, though they
-still count toward lengths and durations, and are still listed. A million items, of which a thousand
-belong to ingredients, then take under a second, with or without times or a `longest`.
+**Free items are quick to cross, but tolerated ones aren't.** An item is *free* if its
+`surplus_cost` is 0, and it belongs to no ingredient or to one with none wanted. A search crosses a
+run of free items in one step, though they still count toward lengths and durations, and are still
+listed. So a million items, all but a thousand of them free, take under a second at any reach. A
+tolerated item costs nothing either, but has to be counted. If other items should never cost
+anything, write `Others { surplus_cost: 0 }`, and not a large `tolerated`.
 
-A search with a `period` can take about as long as the same search with no period and no
-`max_results`, since a period can leave that limit unfilled. Where every item is a result in a
-period of its own, it takes about half as long again. Periods that have no items take no time or
-memory.
+Two kinds of search are slow, if a great many items that aren't free lie within one window's reach.
+A shorter reach cures both, but it leaves out the longer windows, so it can change the results.
+- **Windows keep growing** where a wanted item is rare or absent, or `wanted` is large. Twice the
+  items can then take four times as long, so a million can take hours, or a second or two with a
+  reach of 100. A window stops once its surplus alone costs more than `max_cost`, or as much as the
+  best from its start. So a low `max_cost` helps too, but not over a wanted ingredient whose
+  `surplus_cost` is 0, or within a large `tolerated`.
+- **A start is searched again** each time that a better result cuts into its best window. If results
+  keep doing so, as where `wanted` is large and each burst is bigger than the last, 20,000 items can
+  take a minute. One ingredient is enough for that. A low `max_results` helps much less than a short
+  reach, and a `max_cost` may hardly help at all.
 
-### Searches that are still slow
-Both kinds need a great many items within one window's reach, not counting other items that have no
-surplus cost. The cure for both is to shorten that reach, by a smaller `longest` or `max_duration`,
-or by a `rate` together with a `max_cost`. That leaves out the longer windows, so it can change the
-results.
+A `period` can leave `max_results` unfilled, so such a search can take about as long as one with
+neither. Where every item is a result in a period of its own, it takes about half as long again.
+Periods that have no items take no time or memory.
 
-**Windows that keep growing.** A window grows until its surplus alone costs more than `max_cost`, or
-as much as the best from its start. That can take long where a wanted item is rare or absent, or
-`wanted` is large. With no limit on the reach, twice the items can then take four times as long, so
-20,000 can take seconds and a million can take hours. With a reach of 100, a million take one or two
-seconds. A low `max_cost` helps too, but only where extra items cost something. It doesn't help over
-an ingredient whose `surplus_cost` is 0, or within a large `tolerated`, even that of `Others`. If
-other items should never cost anything, say so by their `surplus_cost`.
+Memory grows with the sequence's size and with the results. A million Int items and three
+ingredients take about 100 MB at lengths 5 to 20, and about 300 MB if every item is a result. Each
+result takes time for every ingredient, and memory for each one that it lacks or adds, however many
+symbols that has. With 1,000 ingredients, 12,000 results can take 400 MB, so set `max_results` or
+`max_cost`.
 
-**Windows that are searched again and again.** A start is searched again each time that a better
-result cuts into its best window. If results keep doing so, a search can take many times longer, and
-one ingredient is enough for that. Say that you want 10,000 r, with every default. The log is "r p"
-5,000 times, and then k r's and k p's for each k from 1 to 100. With no limit on the length, those
-20,100 items take about a minute, though they take two seconds in reverse. With `longest: 1000` they
-take half a second. A low `max_results` helps much less, and a `max_cost` may hardly help at all.
+## Proving your own program
+`stet add` lists 5 guards and 3 loops as unproved, since it doesn't run the package's proofs. To
+prove that the calls end and never panic for your own type of symbol, write `claim never panics` and
+`claim terminates` in the function that makes them, as test/importer.sh does.
 
-### Memory
-Memory grows with the sequence's size and with the results, each of which has its own lists. A
-million items and three ingredients take about 100 MB at lengths 5 to 20, and about 300 MB if every
-item is a result. A long list of interchangeable symbols adds nothing to a result.
-
-Each result also takes time for every ingredient, and memory for each one that it lacks or adds.
-With 1,000 ingredients, 12,000 results can take 400 MB, so set `max_results` or `max_cost`.
-
-## What's proved
-These rules hold with or without times. In a timed call, a cost includes the time cost, and
-shuffling means moving the symbols while the times stay put.
-
-- Shuffling a window's items changes neither its cost nor whether it has the required items.
-  Comparing a result's items, in any order, gives the cost that the search reported.
-- Every result includes all the required items, and results never overlap.
-- In a result or a comparison, each shortage, surplus, other symbol and cost agrees exactly with a
-  direct count of its items. None is left out or listed twice.
-- Each `duration`, `time_cost` and `is_within_max_duration` is as described above.
-- Results keep to the lengths, `max_duration`, `max_cost` and `max_results`. They come cheapest
-  first, and ties are broken as described above.
-- A window that has the required items, and keeps to the lengths, `max_duration` and `max_cost`, is
-  left out only if a better result overlaps it or shares its period, or better results fill
-  `max_results`. So a window that lasts too long, or was skipped, never crowds out another.
-- With a period, no two results belong to the same one. So of any three results, the earliest and
-  the latest start more than a period apart. Two can still be close, on either side of a boundary.
-- Adding the same amount to every time changes no result or comparison, with or without a period.
-- A mix, a search or a comparison is refused in exactly the cases given above, and its error
-  names the true cause.
-- Every call ends, and none overflows or panics, unless it runs out of memory.
-
-The rules take counts, costs, periods and Timing settings to be from 0 up. A negative one panics at
-the line where you pass it in, so check a number from outside with `Count.of(n)` or `Cost.of(n)`.
-
-The proofs cover symbols of Text, Str, Int and u8, and one sample variant and one sample record.
-Other types of symbol run the same code, but these proofs aren't checked for them.
-
-`stet add` still lists 5 guards and 3 loops as unproved, since it doesn't run those proofs. To have
-the last rule proved for your own type of symbol, write `claim never panics` and `claim terminates`
-in the function that calls the package, as test/importer.sh does. A file with `must not panic` can't
-search or compare, and one with `must terminate` can't search, with or without times, since Stet
-checks those lines without the package's claims. `must only panic explicitly` works.
-
-`Count.of`, `Cost.of`, the defaults and the wording of errors are only tested. So is speed, on large
-logs with runs of free items, time costs, long windows and periods. Memory use is only measured.
+Stet checks a file's `must` lines without the package's claims. So a file with `must not panic`
+can't search or compare, and one with `must terminate` can't search. `must only panic explicitly`
+works.
