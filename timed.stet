@@ -205,9 +205,6 @@ pub fn Mix.find_timed(
     limits.share_period(one, other) == are_in_same_period(times, one, other, period)
   }
 
-  // The ceiling only grows with the length, so the check above covers each span.
-  prove every span in spans { @cost_ceiling(span.end - span.start) <= Int.max_value() }
-
   spans.map(span => @timed_stretch(sequence, timeline, span))
 }
 

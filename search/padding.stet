@@ -8,11 +8,11 @@ part of search
 // With periods, the shorter span may belong to the next one, and be skipped there. This one can
 // then win in its place, unless it runs right through that period, and so overlaps its result.
 spec fn Limits.is_padded(self, span: Span, targets: [Target], kinds: [Int]) -> Bool {
-  next_period = @period_number_of(span.start + 1)
+  next_number = @period_number_of(span.start + 1)
   are_free(targets, kinds, span.start, span.start + 1)
     and span.end - span.start > @shortest
-    and (next_period == @period_number_of(span.start)
-      or next_period != @period_number_of(span.end - 1))
+    and (next_number == @period_number_of(span.start)
+      or next_number != @period_number_of(span.end - 1))
 }
 
 // The furthest that a span may end without being padded, if it starts with a free item.
@@ -30,9 +30,9 @@ fn Limits.last_unpadded_end(self, start: Int, last_end: Size) -> Size {
 
   proof @periods_are_unbroken()
   var end = start + @shortest
-  next_period = @period_number(start + 1)
-  if next_period != @period_number(start) {
-    while end < last_end and @period_number(end) == next_period { end += 1 }
+  next_number = @period_number(start + 1)
+  if next_number != @period_number(start) {
+    while end < last_end and @period_number(end) == next_number { end += 1 }
   }
 
   end

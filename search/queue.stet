@@ -10,8 +10,9 @@ part of search
 // the first sweep, and waiting for more would lose much of what that saves.
 const first_sweep_divisor = 16
 
-// A sweep leaves at least half of the queue with room, so the next one has no use until that has
-// had time to change.
+// Later sweeps are less likely to pay, since each leaves a queue in which at least half of the
+// spans have room. Waiting for one in 4 shrinks the queue by a quarter between them, so all the
+// sweeps together look at no more than about four times the spans that it began with.
 const later_sweep_divisor = 4
 
 type Queue { heap: Heap<Span>, pops_until_sweep: Size }
