@@ -101,12 +101,6 @@ proof fn Problem.skipping_stays_on_track(self, span: Span, rest: [Span], chosen:
   require any taken in chosen { @limits.share_period(taken.start, span.start) }
 
   claim @is_on_track(rest, chosen)
-
-  prove every other: Span {
-    if other.start < other.end and @limits.is_pending(other, [span], @candidates) {
-      @limits.is_displaced(other, chosen)
-    }
-  }
 }
 
 proof fn Problem.taking_stays_on_track(self, span: Span, rest: [Span], chosen: [Span]) {
@@ -133,16 +127,15 @@ proof fn Problem.shortening_stays_on_track(
 
   // Every result so far is from another period, so none has cut into a sheltered span.
   prove not @limits.is_sheltered(span, @candidates)
+
+  // The spans from this start that are too long to be searched again overlap that result.
   prove every other: Span {
     if other.start == span.start and other.end > last_end and is_as_good(span, other) {
       @limits.is_displaced(other, selection.spans)
     }
   }
 
-  if shorter is some(replacement) {
-    prove is_as_good(span, replacement) and @offers(replacement)
-    prove beats_shorter_ones(replacement, @targets, @kinds, @limits)
-  }
+  if shorter is some(replacement) { prove is_as_good(span, replacement) and @offers(replacement) }
 }
 
 proof fn Problem.reordering_stays_on_track(self, before: [Span], after: [Span], chosen: [Span]) {

@@ -30,7 +30,6 @@ fn Limits.contenders(self, spans: [Span]) -> List<Span> {
     // A span is only left out for a better one that's sheltered in the same period.
     invariant every earlier in spans[..at] { @is_pending(earlier, kept, spans) }
 
-    invariant every each in kept { spans.has(each) }
     invariant every earlier in spans[..at] {
       earlier.end <= furthest_end
         and (earlier.end <= shelter_start or @period_number_of(earlier.start) == period_number)
